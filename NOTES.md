@@ -1,0 +1,24 @@
+# Notes
+
+## Open questions about the spec
+- **Does the belly turn with the heading?** The spec gives feet for each heading but one outline, and
+  an outline can't be turned exactly in whole numbers. So it is never turned: every heading uses it
+  as written, unless that heading gives its own. A belly that isn't round needs one for each heading.
+- **Which cells are under the belly?** Every cell whose square the outline covers or touches, even
+  at one corner. A hazard map that counts only cell centers will call more sites safe than this does.
+- **Which way is clearance measured?** Straight up from the center of a cell, to a flat belly that is
+  `belly_height` straight above the resting plane. That matches feet held at fixed map positions. A
+  rock that rises above the plane is never taller when measured square to the plane.
+- **Does a plane count if the lander's weight wouldn't hold it there?** Yes. The spec gives no center
+  of mass, so every plane on three feet that doesn't bury the fourth has to pass.
+
+## Rules that must always hold
+1. A site is never called safe if the lander could rest there, at any listed heading, tilted past the
+   limit or with too little room under its belly.
+2. A site is never called safe with unknown ground under a foot or the belly. Ground beyond the map's
+   edge is unknown.
+3. No way of resting is missed, none that buries a foot is counted, and there is always at least one.
+4. Nothing is rounded. Exactly at a limit passes, and any amount past it fails.
+5. Every reason on the map is true, so a site that passes every check is called safe.
+6. The best site is safe, and no site is farther from its nearest unsafe cell.
+7. A damaged or senseless input is refused with the place of the mistake, and never becomes a map.
