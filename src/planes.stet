@@ -1,0 +1,62 @@
+// The planes that four feet can rest on, and how each measures up to the limits.
+import ./geometry { CellSize, Height, Offset, Reach, Slope, turn }
+
+// A footpad, and the height of the ground under it.
+pub data Foot { at: Offset, ground: Height }
+
+// Over the offset (x, y), the plane's height is exactly (per_x * x + per_y * y + base) / scale.
+pub data Plane { per_x: Gradient, per_y: Gradient, base: Base, scale: Scale }
+
+// These are the most that three feet can give, so they limit no input.
+pub type Gradient = Int where -8_000_000_000_000 <= it <= 8_000_000_000_000
+pub type Base = Int where -24_000_000_000_000_000 <= it <= 24_000_000_000_000_000
+pub type Scale = Int where 1 <= it <= 8_000_000
+
+// How far the ground may rise above a plane. It's negative if the ground has to stay below it.
+pub type Allowance = Height
+
+// Returns how far the plane is above ground of the given height, times the plane's scale.
+pub fn Plane.scaled_gap(self, x: Reach, y: Reach, ground: Height) -> Int {
+  @per_x * x + @per_y * y + @base - @scale * ground
+}
+
+// Compares the plane's steepest slope with the limit. Both sides are squared to avoid a root.
+pub fn Plane.is_too_steep(self, limit: Slope, cell_size: CellSize) -> Bool {
+  rise_squared = i128(@per_x) * @per_x + i128(@per_y) * @per_y
+  allowed = i128(limit.rise) * @scale * cell_size
+  rise_squared * (limit.run * limit.run) > allowed * allowed
+}
+
+pub fn Plane.is_too_close(self, x: Reach, y: Reach, ground: Height, allowance: Allowance) -> Bool {
+  @scaled_gap(x, y, ground) + @scale * allowance < 0
+}
+
+// Returns none if the feet are in a line on the map, since they then fix no plane.
+fn plane_through(a: Foot, b: Foot, c: Foot) -> Plane? {
+  area = turn(a.at, b.at, c.at)
+  if area == 0 { return none }
+
+  per_x = (b.ground - a.ground) * (c.at.y - a.at.y) - (c.ground - a.ground) * (b.at.y - a.at.y)
+  per_y = (c.ground - a.ground) * (b.at.x - a.at.x) - (b.ground - a.ground) * (c.at.x - a.at.x)
+  base = area * a.ground - per_x * a.at.x - per_y * a.at.y
+  if area > 0 { return Plane { per_x, per_y, base, scale: area } }
+  Plane { per_x: -per_x, per_y: -per_y, base: -base, scale: -area }
+}
+
+fn resting_plane(a: Foot, b: Foot, c: Foot, fourth: Foot) -> Plane? {
+  plane = try plane_through(a, b, c)
+  if plane.scaled_gap(fourth.at.x, fourth.at.y, fourth.ground) < 0 { return none }
+  plane
+}
+
+// Returns, for each foot, the plane that rests on the other three without burying it, if there is
+// one. When all four feet touch, these are all the same plane.
+pub fn resting_planes(feet: [Foot; 4]) -> [Plane?; 4] {
+  [a, b, c, d] = feet
+  [
+    resting_plane(b, c, d, a),
+    resting_plane(a, c, d, b),
+    resting_plane(a, b, d, c),
+    resting_plane(a, b, c, d),
+  ]
+}
