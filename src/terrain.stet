@@ -1,0 +1,66 @@
+// The height grid, and its file: a line for each row, with a whole number or ? for each cell.
+import ./geometry { Height, max_height }
+
+// A height, or `unknown`. It is smaller than an optional, which speeds up the belly checks.
+pub type Cell = i32 where unknown <= it <= max_height
+pub const unknown = -max_height - 1
+
+pub type Terrain { pub readonly width: Size, pub readonly rows: List<List<Cell>> }
+  claim every row in @rows { row.size == @width }
+
+// Returns none if the height is unknown, as it is anywhere off the map.
+pub fn Terrain.height_at(self, x: Int, y: Int) -> Height? {
+  row = try @rows.get(y)
+  cell = try row.get(x)
+  if cell == unknown { none } else { Int(cell) }
+}
+
+// Lines and a line's values are counted from 1.
+pub type ParseError =
+  | no_rows
+  | bad_height(line: Int, value: Int)
+  | uneven_row(line: Int, found: Int, expected: Int)
+
+pub ParseError is Shown {
+  fn text(self) -> LogLine {
+    match self {
+      :no_rows => "there are no heights"
+      :bad_height(line, value) => "line {line}, value {value}: expected ? or a whole number from {-max_height} to {max_height}"
+      :uneven_row(line, found, expected) =>
+        "line {line}: this row's length is {found}, but the first row's is {expected}"
+    }
+  }
+}
+
+fn parse_cell(word: [u8]) -> Cell? {
+  if word == "?".bytes { return unknown }
+  height = try Height.of(try word.to_int())
+  i32(height)
+}
+
+// Blank lines are skipped, and so are comments, which are lines that begin with #.
+pub fn parse(source: [u8]) -> Terrain {
+  var rows = List<List<Cell>>(), width: Size = 0, line_number = 0
+  for line in (source.strip_prefix("\u{feff}") else source).split('\n') {
+    line_number += 1
+    content = line.trim()
+    if content.is_empty() or content.starts_with("#") { continue }
+
+    var row = List<Cell>()
+    for word in content.words() {
+      row.push(
+        parse_cell(word) else fail ParseError.bad_height(line: line_number, value: row.size + 1)
+      )
+    }
+
+    if rows.is_empty() { width = row.size }
+    if row.size != width {
+      fail ParseError.uneven_row(line: line_number, found: row.size, expected: width)
+    }
+
+    rows.push(row)
+  }
+
+  if rows.is_empty() { fail ParseError.no_rows }
+  Terrain { width, rows }
+}
