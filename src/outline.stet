@@ -1,0 +1,104 @@
+// Turns the belly's outline into the cells that lie under it.
+import ./geometry { Offset, Reach, turn }
+
+// The cells of one row from `first` to `last`, including both, as offsets from the lander's center.
+pub data Strip { y: Reach, first: Reach, last: Reach } where first <= last
+
+// Corners that are listed out of order make an outline that crosses itself and covers too little,
+// so such an outline is refused.
+pub table Flaw   | message: LogLine {
+  crosses_itself | "the outline crosses or touches itself; list its corners in order"
+  has_no_area    | "the outline encloses no area"
+}
+
+data Edge { from: Offset, to: Offset }
+
+fn is_between(value: Int, a: Int, b: Int) -> Bool { min(a, b) <= value <= max(a, b) }
+
+fn Edge.spans(self, point: Offset) -> Bool {
+  is_between(point.x, @from.x, @to.x) and is_between(point.y, @from.y, @to.y)
+}
+
+// Positive on one side of the edge's line, negative on the other, and 0 on it.
+fn Edge.side(self, point: Offset) -> Int { turn(@from, @to, point) }
+
+fn Edge.has(self, point: Offset) -> Bool { @spans(point) and @side(point) == 0 }
+
+fn Edge.separates(self, other: Edge) -> Bool { @side(other.from) * @side(other.to) < 0 }
+
+fn Edge.meets(self, other: Edge) -> Bool {
+  (@separates(other) and other.separates(self))
+    or @has(other.from)
+    or @has(other.to)
+    or other.has(@from)
+    or other.has(@to)
+}
+
+// A cell's square reaches half a cell each way. That moves `side` by at most half of `extent`.
+fn Edge.touches_cell(self, cell: Offset) -> Bool {
+  extent = (@to.x - @from.x).abs() + (@to.y - @from.y).abs()
+  @spans(cell) and 2 * @side(cell).abs() <= extent
+}
+
+// An edge counts its upper end and not its lower, so a ray through a corner is counted correctly.
+fn Edge.crosses_ray_from(self, point: Offset) -> Bool {
+  (@from.y <= point.y < @to.y and @side(point) > 0)
+    or (@to.y <= point.y < @from.y and @side(point) < 0)
+}
+
+fn covers(edges: [Edge], cell: Offset) -> Bool {
+  edges.any(edge => edge.touches_cell(cell))
+    or edges.count(edge => edge.crosses_ray_from(cell)) % 2 == 1
+}
+
+// A corner that repeats the one before it adds no edge, so an outline may end where it began.
+fn edges_of(corners: [Offset]) -> List<Edge> {
+  var edges = List<Edge>()
+  for index, from in corners {
+    to = corners[(index + 1) % corners.size]
+    if from != to { edges.push(Edge { from, to }) }
+  }
+
+  edges
+}
+
+fn crosses_itself(edges: [Edge]) -> Bool {
+  for later in 2..edges.size {
+    // Neighbors share a corner, and the last edge is a neighbor of the first.
+    start = if later == edges.size - 1 { 1 } else { 0 }
+    if edges[start..later - 1].any(earlier => earlier.meets(edges[later])) { return true }
+  }
+
+  false
+}
+
+// Returns the cells whose squares the outline covers or touches, from the top row down.
+pub fn strips_under(corners: [Offset]) -> List<Strip> {
+  edges = edges_of(corners)
+  if crosses_itself(edges) { fail Flaw.crosses_itself }
+  if edges.sum(edge => edge.side(corners[0])) == 0 { fail Flaw.has_no_area }
+
+  var low = corners[0], high = corners[0]
+  for corner in corners {
+    low = Offset { x: min(low.x, corner.x), y: min(low.y, corner.y) }
+    high = Offset { x: max(high.x, corner.x), y: max(high.y, corner.y) }
+  }
+
+  var strips = List<Strip>()
+  for y in low.y..=high.y {
+    in_row = edges.filter(edge => is_between(y, edge.from.y, edge.to.y))
+    for x in low.x..=high.x {
+      if covers(in_row, Offset { x, y }) { add_cell(edit strips, x, y) }
+    }
+  }
+
+  strips
+}
+
+fn add_cell(edit strips: List<Strip>, x: Reach, y: Reach) {
+  if edit strips.last() is some(strip) and strip.y == y and strip.last == x - 1 {
+    strip.last = x
+  } else {
+    strips.push(Strip { y, first: x, last: x })
+  }
+}
