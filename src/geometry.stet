@@ -1,6 +1,8 @@
 // The numbers that describe the ground and the lander. Their ranges keep every product in a tilt
 // comparison within 128 bits, and every product in a clearance comparison within 64.
 
+import json { Json }
+
 pub const max_height = 1_000_000_000
 pub const max_reach = 1000
 
@@ -10,7 +12,7 @@ pub type Length = Int where 0 <= it <= max_height
 pub type CellSize = Int where 1 <= it <= 1_000_000
 
 // A tilt, as so much rise over so much run.
-pub data Slope { rise: Rise, run: Run }
+pub data Slope is Json { rise: Rise, run: Run }
 pub type Rise = Int where 0 <= it <= 1_000_000
 pub type Run = Int where 1 <= it <= 1_000_000
 

@@ -1,0 +1,75 @@
+const sample = """
+  \{
+    "cell_size": 100, "max_tilt": \{"rise": 1, "run": 5}, "belly_height": 50, "min_clearance": 20,
+    "belly": [[0, 0], [1, 0], [1, 1], [0, 1]],
+    "headings": [
+      \{"name": "square", "feet": [[-2, -1], [2, -1], [2, 1], [-2, 1]]},
+      \{"name": "diamond", "feet": [[0, -3], [3, 0], [0, 3], [-3, 0]],
+        "belly": [[-1, 2], [1, 2], [1, 3], [-1, 3]]}
+    ]
+  }
+  """
+
+test "a heading has the common belly, unless it gives its own" {
+  lander = parse(sample)
+  expect lander.limits == Limits {
+    cell_size: 100,
+    max_tilt: Slope { rise: 1, run: 5 },
+    belly_height: 50,
+    min_clearance: 20,
+  }
+
+  expect lander.headings.map(heading => heading.name) == ["square", "diamond"]
+  expect lander.headings[0].feet.map(foot => (foot.x, foot.y))
+    == [(-2, -1), (2, -1), (2, 1), (-2, 1)]
+  expect lander.headings[0].belly
+    == [Strip { y: 0, first: 0, last: 1 }, Strip { y: 1, first: 0, last: 1 }]
+  expect lander.headings[1].belly
+    == [Strip { y: 2, first: -1, last: 1 }, Strip { y: 3, first: -1, last: 1 }]
+}
+
+// Returns the message for the sample with one part of it changed.
+fn refusal(part: Str, replacement: Str) -> Text {
+  _ = parse(sample.replace(part, replacement)) catch e { return "{e}" }
+  "accepted"
+}
+
+test "a mistake is refused, with its place" {
+  (part, replacement, message) = each(
+    (`"run": 5`, `"run": 0`, `"max_tilt.run": must be 1 to 1000000`),
+    (`"run": 5`, `"run": 5, "run": 1`, `"max_tilt.run": appears twice`),
+    ("100,", "0.5,", `"cell_size": must be a whole number`),
+    ("100,", "100", "must be JSON, but has a syntax error at line 2, column 20"),
+    (`, "min_clearance": 20`, "", `"min_clearance": is needed`),
+    ("[3, 0]", "[1001, 0]", `"headings[1].feet[1][0]": must be -1000 to 1000`),
+    ("[3, 0], ", "", `"headings[1].feet": has the wrong number of items`),
+    ("[3, 0]", "[0, 3]", `"headings[1].feet": two feet are on the same cell`),
+    (
+      "[3, 0], [0, 3], [-3, 0]",
+      "[1, -2], [2, -1], [4, 1]",
+      `"headings[1].feet": all four feet are in a line`,
+    ),
+    (
+      "[1, 3], [-1, 3]",
+      "[-1, 3], [1, 3]",
+      `"headings[1].belly": the outline crosses or touches itself; list its corners in order`,
+    ),
+    (", [1, 1], [0, 1]", "", `"belly": the outline encloses no area`),
+    (
+      `"belly": [[0, 0], [1, 0], [1, 1], [0, 1]],`,
+      "",
+      `"headings[0].belly": is needed, here or at the top of the file`,
+    ),
+  )
+
+  expect refusal(part, replacement) == message
+}
+
+test "a misspelled belly doesn't fall back on the common one" {
+  expect refusal(`"belly": [[-1`, `"bely": [[-1`).contains("Did you mean belly?")
+}
+
+test "a lander with no headings is refused" {
+  (limits, _) = sample.cut_text(`"headings"`)
+  expect parse(limits + `"headings": []}`) fails Invalid { path: "headings", .. }
+}
