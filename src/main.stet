@@ -2,6 +2,7 @@
 import cli
 import io
 import system
+import ./best_site
 import ./lander
 import ./report
 import ./safety
@@ -35,11 +36,9 @@ fn read_lander(file: cli.File) -> lander.Lander {
 fn run(options: Options) -> Answer {
   craft = read_lander(options.lander)
   ground = read_terrain(options.terrain)
-  rows = safety.survey(ground, craft)
-  Answer {
-    text: "{report.map_text(rows)}\n{report.legend(rows)}",
-    is_safe: rows.any(row => row.has(:safe)),
-  }
+  map = safety.survey(ground, craft)
+  best = best_site.find(map)
+  Answer { text: report.full_text(map, best), is_safe: best is not none }
 }
 
 fn main() -> u8 {

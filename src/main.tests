@@ -24,7 +24,7 @@ fn refused(message: Str) -> CommandResult {
   CommandResult { exit_code: 2, stderr: "footpad: {message}\n" }
 }
 
-test "prints the map and its legend" with scenarios {
+test "prints the map, its legend and the best site" with scenarios {
   expected = """
     ??????????
     ?TCT.....?
@@ -39,6 +39,9 @@ test "prints the map and its legend" with scenarios {
     B  0 too much tilt and too little clearance
     ? 30 unknown ground under a foot or the belly
 
+    best site: 5,2
+    nearest unsafe cell: 5,0 (squared distance 4)
+
     """
 
   with_tool(() => {
@@ -51,6 +54,7 @@ test "exits with 1 if no site is safe" with scenarios {
   with_tool(() => {
     outcome = run_command("- lander", input: "0 0\n")
     expect outcome.exit_code == 1 and outcome.stdout.starts_with("??\n\n. 0 safe\n")
+    expect outcome.stdout.ends_with("\n\nbest site: none\n")
   })
 }
 
@@ -102,5 +106,5 @@ test "a damaged file is refused or mapped, and never crashes" (
     return
   }
 
-  expect safety.survey(ground, craft).size == ground.rows.size
+  expect safety.survey(ground, craft).rows.size == ground.rows.size
 }

@@ -1,7 +1,8 @@
-// The text of the safety map.
-import ./safety { Verdict }
+// The text of the safety map, its legend and the best site.
+import ./best_site { Best }
+import ./safety { SafetyMap, Verdict }
 
-pub fn map_text(rows: [List<Verdict>]) -> Text {
+fn map_text(rows: [List<Verdict>]) -> Text {
   var text = ""
   for row in rows {
     for verdict in row { text.push(verdict.symbol) }
@@ -12,7 +13,7 @@ pub fn map_text(rows: [List<Verdict>]) -> Text {
 }
 
 // Gives each symbol, how many cells have it, and its meaning.
-pub fn legend(rows: [List<Verdict>]) -> Text {
+fn legend(rows: [List<Verdict>]) -> Text {
   width = "{rows.sum(row => row.size)}".size
   var text = ""
   for verdict in Verdict.all {
@@ -21,4 +22,18 @@ pub fn legend(rows: [List<Verdict>]) -> Text {
   }
 
   text
+}
+
+fn best_text(found: Best?) -> Text {
+  best = found else return "best site: none\n"
+  (site, hazard) = (best.site, best.nearest_unsafe)
+  """
+    best site: {site.x},{site.y}
+    nearest unsafe cell: {hazard.x},{hazard.y} (squared distance {best.squared_distance})
+
+    """
+}
+
+pub fn full_text(map: SafetyMap, best: Best?) -> Text {
+  "{map_text(map.rows)}\n{legend(map.rows)}\n{best_text(best)}"
 }

@@ -83,10 +83,19 @@ pub fn judge(ground: Terrain, craft: Lander, site: Site) -> Verdict {
   verdict_for(is_too_steep, is_too_close)
 }
 
-// Returns the verdict for every cell of the terrain, a row at a time from the top.
-pub fn survey(ground: Terrain, craft: Lander) -> List<List<Verdict>> {
-  parallel.filled_by(
+// A verdict for every cell of the terrain, a row at a time from the top.
+pub data SafetyMap { width: Size, rows: List<List<Verdict>> }
+  where every row in rows { row.size == width }
+
+// Nowhere off the map is safe.
+pub fn SafetyMap.is_safe(self, x: Int, y: Int) -> Bool {
+  0 <= y < @rows.size and 0 <= x < @width and @rows[y][x] == :safe
+}
+
+pub fn survey(ground: Terrain, craft: Lander) -> SafetyMap {
+  rows = parallel.filled_by(
     ground.rows.size,
     y => List.filled_by(ground.width, x => judge(ground, craft, Site { x, y })),
   )
+  SafetyMap { width: ground.width, rows }
 }

@@ -65,7 +65,7 @@ test "unknown ground counts only under a foot or the belly, and outranks other r
 }
 
 test "a site whose feet would be off the map is unknown" {
-  rows = survey(terrain.parse("0 0 0 0 0 0\n".repeat(5)), lander_with([corners]))
+  rows = survey(terrain.parse("0 0 0 0 0 0\n".repeat(5)), lander_with([corners])).rows
   expect rows.map(row => row.map(verdict => "{Char(verdict.symbol)}").join(""))
     == ["??????", "??????", "??..??", "??????", "??????"]
 }

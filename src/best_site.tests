@@ -1,0 +1,53 @@
+import ./safety { Verdict }
+
+fn map_of(width: Size, height: Size, unsafe_cells: [(Int, Int)]) -> SafetyMap {
+  rows = List.filled_by(height, y => List.filled_by(width, x => if unsafe_cells.has((x, y)) {
+    Verdict.tilt
+  } else {
+    Verdict.safe
+  }))
+
+  SafetyMap { width, rows }
+}
+
+fn best_of(width: Size, height: Size, unsafe_cells: [(Int, Int)]) -> (Int, Int, Int)? {
+  best = try find(map_of(width, height, unsafe_cells))
+  (best.site.x, best.site.y, best.squared_distance)
+}
+
+expect best_of(2, 1, [(0, 0), (1, 0)]) is none
+expect best_of(2, 1, [(0, 0)]) == (1, 0, 1)
+
+test "the map's edge counts as unsafe" { expect best_of(7, 7, []) == (3, 3, 16) }
+
+test "a tie goes to the highest row, and then to the left" {
+  expect best_of(6, 6, []) == (2, 2, 9)
+  expect best_of(2, 2, [(0, 0)]) == (1, 0, 1)
+}
+
+test "distance is in a straight line" {
+  expect best_of(7, 7, [(1, 1), (5, 1), (1, 5), (5, 5)]) == (3, 3, 8)
+}
+
+type Side = Int where 1 <= it <= 16
+
+test "the best site matches a search of every pair of cells" (
+  width: Side,
+  height: Side,
+  marks: List<(u8, u8)>,
+) {
+  var hazards = marks.map(((x, y)) => (Int(x) % width, Int(y) % height))
+  for x in 0..width { hazards.extend([(x, -1), (x, Int(height))]) }
+  for y in 0..height { hazards.extend([(-1, y), (Int(width), y)]) }
+
+  var expected: (Int, Int, Int)? = none, farthest = 0
+  for y in 0..height {
+    for x in 0..width {
+      distance = hazards.map(((u, v)) => (u - x).pow(2) + (v - y).pow(2)).min()
+        else panic("the edges are listed")
+      if distance > farthest { (expected, farthest) = ((x, y, distance), distance) }
+    }
+  }
+
+  expect best_of(width, height, hazards) == expected
+}
