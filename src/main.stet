@@ -3,6 +3,7 @@ import cli
 import io
 import system
 import ./best_site
+import ./explain
 import ./lander
 import ./report
 import ./safety
@@ -13,9 +14,12 @@ import ./terrain
 data Options {
   terrain: cli.FileOrDash,  // rows of whole-number heights, with ? for unknown
   lander: cli.File,         // the feet, belly and limits, in JSON
+  site: safety.Site?,       // explain this site's verdict, in place of the map
 }
 
-Options is cli.Cli { terrain as "TERRAIN", lander as "LANDER" }
+Options is cli.Cli {
+  terrain as "TERRAIN", lander as "LANDER", site as "--site X,Y"
+}
 
 data BadInput { message: Text }
 data Answer { text: Text, is_safe: Bool }
@@ -33,12 +37,33 @@ fn read_lander(file: cli.File) -> lander.Lander {
   lander.parse(source) catch e { fail BadInput { message: "{file.text()}: {e}" } }
 }
 
-fn run(options: Options) -> Answer {
-  craft = read_lander(options.lander)
-  ground = read_terrain(options.terrain)
+fn answer_for_map(ground: terrain.Terrain, craft: lander.Lander) -> Answer {
   map = safety.survey(ground, craft)
   best = best_site.find(map)
   Answer { text: report.full_text(map, best), is_safe: best is not none }
+}
+
+fn answer_for_site(ground: terrain.Terrain, craft: lander.Lander, site: safety.Site) -> Answer {
+  if site.x >= ground.width or site.y >= ground.rows.size {
+    fail BadInput {
+      message: "--site {site} is off the map, which ends at {ground.width - 1},{ground.rows.size - 1}",
+    }
+  }
+
+  Answer {
+    text: explain.site_text(ground, craft, site),
+    is_safe: safety.judge(ground, craft, site) == :safe,
+  }
+}
+
+fn run(options: Options) -> Answer {
+  craft = read_lander(options.lander)
+  ground = read_terrain(options.terrain)
+  if options.site is some(site) {
+    answer_for_site(ground, craft, site)
+  } else {
+    answer_for_map(ground, craft)
+  }
 }
 
 fn main() -> u8 {

@@ -58,6 +58,28 @@ test "exits with 1 if no site is safe" with scenarios {
   })
 }
 
+test "--site explains one site, and its exit code is that site's" with scenarios {
+  with_tool(() => {
+    safe = run_command("field lander --site 8,1")
+    expect safe.exit_code == 0 and safe.stdout.starts_with("site 8,1: safe\n")
+    tilted = run_command("field lander --site 1,3")
+    expect tilted.exit_code == 1 and tilted.stdout.starts_with("site 1,3: too much tilt\n")
+    expect run_command("field lander --site 9,5").exit_code == 1
+  })
+}
+
+test "--site has to name a cell of the map" with scenarios {
+  with_tool(() => {
+    outside = each("10,0", "0,6")
+    expect run_command("field lander --site {outside}")
+      == refused("--site {outside} is off the map, which ends at 9,5")
+    for malformed in ["3", "1,2,3", "1,-2", "a,b"] {
+      outcome = run_command("field lander --site {malformed}")
+      expect outcome.exit_code == 2 and outcome.stderr.contains("a column and a row")
+    }
+  })
+}
+
 test "bad input prints no map, and names the file and the place" with scenarios {
   with_tool(() => {
     expect run_command("nowhere lander") == refused("nowhere: no such file or folder")

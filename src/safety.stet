@@ -24,6 +24,19 @@ table verdict_for(is_too_steep: Bool, is_too_close: Bool) -> Verdict {
 
 pub data Site { x: Size, y: Size }
 
+pub Site is Shown {
+  fn text(self) -> Text { "{@x},{@y}" }
+}
+
+pub Site is FromText {
+  misfit = "must be a column and a row, as in 12,7"
+
+  fn read(text: Str) -> Site? {
+    (column, row) = text.cut(',')
+    Site { x: try Size.of(try column.to_int()), y: try Size.of(try (try row).to_int()) }
+  }
+}
+
 fn foot_at(ground: Terrain, site: Site, at: Offset) -> Foot? {
   Foot { at, ground: try ground.height_at(site.x + at.x, site.y + at.y) }
 }

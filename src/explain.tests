@@ -1,0 +1,60 @@
+import ./lander
+import ./terrain
+
+const two_headings = """
+  \{"cell_size": 100, "max_tilt": \{"rise": 1, "run": 10}, "belly_height": 50, "min_clearance": 20,
+  "belly": [[0, 0], [1, 0], [1, 1], [0, 1]],
+  "headings": [
+    \{"name": "square", "feet": [[-1, -1], [1, -1], [1, 1], [-1, 1]]},
+    \{"name": "diamond", "feet": [[0, -1], [1, 0], [0, 1], [-1, 0]]}]}
+  """
+
+fn explain_middle(grid: Str) -> Text {
+  site_text(terrain.parse(grid), lander.parse(two_headings), Site { x: 1, y: 1 })
+}
+
+test "shows each resting plane at each heading" {
+  expect explain_middle("21 0 0\n0 35 0\n0 0 0") == """
+    site 1,1: too much tilt and too little clearance
+    heading "square"
+      with the foot at 2,0 lifted: height = (0 dx - 21 dy + 21) / 2
+        tilt 0.1050, at most 1/10: FAILS
+        clearance 25.5000 over 1,1, at least 20: passes
+      with the foot at 0,2 lifted: height = (-21 dx + 0 dy + 21) / 2
+        tilt 0.1050, at most 1/10: FAILS
+        clearance 25.5000 over 1,1, at least 20: passes
+    heading "diamond"
+      on all four feet: height = 0 dx + 0 dy + 0
+        tilt 0.0000, at most 1/10: passes
+        clearance 15.0000 over 1,1, at least 20: FAILS
+
+    """
+}
+
+test "says where the ground is unknown" {
+  expect explain_middle("? 0 0\n0 0 0\n0 0 ?") == """
+    site 1,1: unknown ground under a foot or the belly
+    heading "square"
+      unknown ground under the foot at 0,0
+      unknown ground under the foot at 2,2
+    heading "diamond"
+      unknown ground under the belly at 2,2
+
+    """
+}
+
+test "figures are rounded against the lander" {
+  expect tilt_text(Plane { per_x: 1, per_y: -1, base: 0, scale: 1 }, 1) == "1.4143"
+  expect tilt_text(Plane { per_x: 3, per_y: 4, base: 0, scale: 2 }, 10) == "0.2500"
+
+  plane = Plane { per_x: 0, per_y: 0, base: 2, scale: 3 }
+  limits = lander.parse(two_headings).limits
+  expect clearance_text(plane, BellyCell { at: Offset { x: 0, y: 0 }, ground: 0 }, limits)
+    == "50.6666"
+  expect clearance_text(plane, BellyCell { at: Offset { x: 0, y: 0 }, ground: 51 }, limits)
+    == "-0.3334"
+}
+
+test "any plane's figures can be shown" (plane: Plane, cell: BellyCell, limits: Limits) {
+  expect checks_text(plane, [cell], limits, Site { x: 0, y: 0 }).lines().size == 2
+}
