@@ -1,5 +1,6 @@
 // These tests run the real main on a simulated machine.
 import server/scenarios { CommandResult, run_command, start_command }
+import ./model
 
 const small_lander = """
   \{"cell_size": 100, "max_tilt": \{"rise": 1, "run": 10}, "belly_height": 50, "min_clearance": 20,
@@ -47,6 +48,17 @@ test "prints the map, its legend and the best site" with scenarios {
   with_tool(() => {
     expect run_command("field lander") == CommandResult { stdout: expected }
     expect run_command("- lander", input: field) == CommandResult { stdout: expected }
+  })
+}
+
+test "the map matches a slow model's" (seed: u64) with scenarios {
+  sample = model.Case.new(seed)
+  expected = sample.expected_map()
+  with_tool(() => {
+    scenarios.write_file("lander", sample.lander_file())
+    outcome = run_command("- lander", input: sample.terrain_file())
+    expect outcome.stdout.first_bytes(expected.size + 1) == expected + "\n"
+    expect outcome.exit_code == if expected.has('.') { 0 } else { 1 }
   })
 }
 
