@@ -82,21 +82,24 @@ fn resting_plane(a: Foot, b: Foot, c: Foot, fourth: Foot) -> Plane? {
   plane
 }
 
+// Each of these planes rests on the feet, and every plane that does is one of them.
+pub spec fn are_all_that_rest(planes: [Plane?; 4], feet: [Foot; 4]) -> Bool {
+  (every found in planes {
+    if found is some(plane) { resting.rests(plane.exact(), feet) }
+  })
+    and every other: AnyPlane {
+      if resting.rests(other, feet) {
+        any found in planes {
+          found is some(plane) and resting.is_same(other, plane.exact())
+        }
+      }
+    }
+}
+
 // Returns, for each foot, the plane that rests on the other three without burying it, if there is
 // one. When all four feet touch, these are all the same plane.
 pub fn resting_planes(feet: [Foot; 4]) -> [Plane?; 4] {
-  // Each of these planes rests on the feet, and every plane that does is one of them.
-  claim every found in result {
-    if found is some(plane) { resting.rests(plane.exact(), feet) }
-  }
-
-  claim every other: AnyPlane {
-    if resting.rests(other, feet) {
-      any found in result {
-        found is some(plane) and resting.is_same(other, plane.exact())
-      }
-    }
-  }
+  claim are_all_that_rest(result, feet)
 
   // No site passes for want of a plane to check.
   claim resting.all_in_line(feet[0].at, feet[1].at, feet[2].at, feet[3].at)

@@ -1,10 +1,14 @@
 // Decides whether a site is safe. A site is the cell under the lander's center.
 import parallel
 import ./geometry { Height, Offset }
-import ./lander { Heading, Lander }
+import ./hazards
+import ./lander { Heading, Lander, Limits }
 import ./outline { Strip }
 import ./planes { Allowance, Foot, Plane }
+import ./resting { AnyPlane }
 import ./terrain { Terrain }
+
+part proofs/safety
 
 // Unknown ground outranks the other reasons, since they can't be settled without it.
 pub table Verdict    | symbol: Ascii | meaning: Str {
@@ -43,6 +47,9 @@ fn foot_at(ground: Terrain, site: Site, at: Offset) -> Foot? {
 
 // Returns none if the ground under any foot is unknown.
 pub fn feet_at(ground: Terrain, site: Site, heading: Heading) -> [Foot; 4]? {
+  claim (result is not none) == hazards.are_feet_known(ground, site.x, site.y, heading)
+  claim if result is some(feet) { feet == hazards.feet_on(ground, site.x, site.y, heading) }
+
   [a, b, c, d] = heading.feet
   [
     try foot_at(ground, site, a),
@@ -53,6 +60,8 @@ pub fn feet_at(ground: Terrain, site: Site, heading: Heading) -> [Foot; 4]? {
 }
 
 fn is_strip_known(ground: Terrain, site: Site, strip: Strip) -> Bool {
+  claim result == hazards.is_strip_known(ground, site.x, site.y, strip)
+
   for x in strip.first..strip.last + 1 {
     if ground.height_at(site.x + x, site.y + strip.y) is none { return false }
   }
@@ -67,6 +76,8 @@ fn is_strip_too_close(
   plane: Plane,
   allowance: Allowance,
 ) -> Bool {
+  claim result == hazards.has_rock(ground, site.x, site.y, strip, plane.exact(), allowance)
+
   for x in strip.first..strip.last + 1 {
     height =
       ground.height_at(site.x + x, site.y + strip.y) else panic("the belly's ground is known")
@@ -76,21 +87,69 @@ fn is_strip_too_close(
   false
 }
 
+fn can_tilt(stances: [Plane?; 4], limits: Limits) -> Bool {
+  claim result == some_plane_tilts(stances, limits)
+
+  stances.any(
+    found => found is some(plane) and plane.is_too_steep(limits.max_tilt, limits.cell_size)
+  )
+}
+
+fn can_scrape(
+  ground: Terrain,
+  site: Site,
+  belly: [Strip],
+  stances: [Plane?; 4],
+  allowance: Allowance,
+) -> Bool {
+  claim result == some_plane_scrapes(ground, site, belly, stances, allowance)
+
+  stances.any(
+    found => found is some(plane)
+      and belly.any(strip => is_strip_too_close(ground, site, strip, plane, allowance))
+  )
+}
+
+// The verdict gives exactly the reasons that hold at one heading or more.
+pub spec fn is_right(verdict: Verdict, ground: Terrain, craft: Lander, x: Int, y: Int) -> Bool {
+  if any heading in craft.headings { hazards.has_unknown(ground, x, y, heading) } {
+    return verdict is :unknown
+  }
+
+  verdict is not :unknown
+    and (verdict is :tilt | :tilt_and_clearance)
+      == (any heading in craft.headings { hazards.can_tilt(ground, x, y, heading, craft.limits) })
+    and (verdict is :clearance | :tilt_and_clearance)
+      == (any heading in craft.headings { hazards.can_scrape(ground, x, y, heading, craft.limits) })
+}
+
 pub fn judge(ground: Terrain, craft: Lander, site: Site) -> Verdict {
+  claim is_right(result, ground, craft, site.x, site.y)
+
   limits = craft.limits
   var is_too_steep = false, is_too_close = false
-  for heading in craft.headings {
+  for done, heading in craft.headings {
+    invariant every i in 0..done {
+      not hazards.has_unknown(ground, site.x, site.y, craft.headings[i])
+    }
+
+    invariant is_too_steep == any i in 0..done {
+      hazards.can_tilt(ground, site.x, site.y, craft.headings[i], limits)
+    }
+
+    invariant is_too_close == any i in 0..done {
+      hazards.can_scrape(ground, site.x, site.y, craft.headings[i], limits)
+    }
+
     feet = feet_at(ground, site, heading) else return :unknown
     if not heading.belly.all(strip => is_strip_known(ground, site, strip)) { return :unknown }
 
-    for found in planes.resting_planes(feet) {
-      plane = found else continue
-      is_too_steep = is_too_steep or plane.is_too_steep(limits.max_tilt, limits.cell_size)
-      is_too_close = is_too_close
-        or heading.belly.any(
-          strip => is_strip_too_close(ground, site, strip, plane, limits.allowance())
-        )
-    }
+    stances = planes.resting_planes(feet)
+    proof these_planes_settle_tilt(ground, site, heading, limits, stances)
+    proof these_planes_settle_clearance(ground, site, heading, limits, stances)
+    is_too_steep = is_too_steep or can_tilt(stances, limits)
+    is_too_close =
+      is_too_close or can_scrape(ground, site, heading.belly, stances, limits.allowance())
   }
 
   verdict_for(is_too_steep, is_too_close)
@@ -106,6 +165,11 @@ pub fn SafetyMap.is_safe(self, x: Int, y: Int) -> Bool {
 }
 
 pub fn survey(ground: Terrain, craft: Lander) -> SafetyMap {
+  claim result.width == ground.width and result.rows.size == ground.rows.size
+  claim every y, row in result.rows {
+    every x, verdict in row { is_right(verdict, ground, craft, x, y) }
+  }
+
   rows = parallel.filled_by(
     ground.rows.size,
     y => List.filled_by(ground.width, x => judge(ground, craft, Site { x, y })),

@@ -1,7 +1,7 @@
 // The height grid, and its file: a line for each row, with a whole number or ? for each cell.
 import ./geometry { Height, max_height }
 
-// A height, or `unknown`. It is smaller than an optional, which speeds up the belly checks.
+// A height, or `unknown`. A large grid of optionals would take several times the memory.
 pub type Cell = i32 where unknown <= it <= max_height
 pub const unknown = -max_height - 1
 
