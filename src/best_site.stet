@@ -4,12 +4,35 @@
 // site in the row then takes the nearest of those offers.
 import ./safety { SafetyMap }
 
+part proofs/best_site
+
 // A cell, which may be off the map.
 pub data Point { x: Int, y: Int }
 
 pub data Best { site: Point, nearest_unsafe: Point, squared_distance: Int }
 
+// The squared distance from (x, y) to a cell, for claims.
+pub spec fn span(x: Int, y: Int, cell: Point) -> Int {
+  (cell.x - x) * (cell.x - x) + (cell.y - y) * (cell.y - y)
+}
+
+pub spec fn is_unsafe(map: SafetyMap, x: Int, y: Int) -> Bool {
+  y < 0 or y >= map.rows.size or x < 0 or x >= map.rows[y].size or map.rows[y][x] is not :safe
+}
+
+pub spec fn is_nearest_unsafe(map: SafetyMap, x: Int, y: Int, cell: Point) -> Bool {
+  is_unsafe(map, cell.x, cell.y) and every other: Point {
+    if is_unsafe(map, other.x, other.y) { span(x, y, cell) <= span(x, y, other) }
+  }
+}
+
+pub spec fn has_unsafe_within(map: SafetyMap, x: Int, y: Int, limit: Int) -> Bool {
+  any cell: Point { is_unsafe(map, cell.x, cell.y) and span(x, y, cell) <= limit }
+}
+
 fn squared_distance(a: Point, b: Point) -> Int {
+  claim result == span(a.x, a.y, b)
+
   (a.x - b.x) * (a.x - b.x) + (a.y - b.y) * (a.y - b.y)
 }
 
@@ -18,10 +41,18 @@ data Opening { above: Int, below: Int }
 
 // Returns the column's opening around row y, given the one around the row before.
 fn next_opening(map: SafetyMap, x: Int, y: Int, previous: Opening) -> Opening {
+  proved require is_opening(map, x, y - 1, previous)
+  claim is_opening(map, x, y, result)
+
   if y <= previous.below { return previous }
 
   var below = y
-  while map.is_safe(x, below) { below += 1 }
+  while map.is_safe(x, below) {
+    invariant y <= below and every row in y..below { not is_unsafe(map, x, row) }
+
+    below += 1
+  }
+
   Opening { above: previous.below, below }
 }
 
@@ -31,8 +62,14 @@ fn Opening.nearest_end(self, y: Int) -> Int {
 
 // Returns the index of the offer, from `first` to `last`, that's nearest to the site.
 fn nearest_offer(offers: [Point], site: Point, first: Int, last: Int) -> Int {
+  proved require 0 <= first <= last < offers.size
+  claim first <= result <= last
+  claim beats(offers, site.x, site.y, result, first, last + 1)
+
   var nearest = first
   for index in first + 1..last + 1 {
+    invariant first <= nearest < index and beats(offers, site.x, site.y, nearest, first, index)
+
     if squared_distance(site, offers[index]) < squared_distance(site, offers[nearest]) {
       nearest = index
     }
@@ -52,18 +89,39 @@ fn choose_offers(
   last: Int,
   edit chosen: [Int],
 ) {
+  proved require 0 <= first <= last < offers.size,
+    0 <= start <= end <= chosen.size,
+    is_by_column(offers)
+  proved require beats(offers, start, y, first, 0, first),
+    beats(offers, end, y, last, last, offers.size)
+  claim every x in start..end {
+    0 <= chosen[x] < offers.size and beats(offers, x, y, chosen[x], 0, offers.size)
+  }
+
+  claim every x in 0..chosen.size {
+    if x < start or x >= end { chosen[x] == (old chosen)[x] }
+  }
+
   if start >= end { return }
 
   middle = (start + end) / 2
   nearest = nearest_offer(offers, Point { x: middle, y }, first, last)
+  proof still_beats_left(offers, y, first, start, middle)
+  proof still_beats_right(offers, y, last, end, middle)
+  prove beats(offers, middle, y, nearest, 0, offers.size)
+  proof still_beats_left(offers, y, nearest, middle, middle + 1)
   chosen[middle] = nearest
   choose_offers(offers, y, start, middle, first, nearest, edit chosen)
   choose_offers(offers, y, middle + 1, end, nearest, last, edit chosen)
 }
 
 // Returns the nearest unsafe cell to each site of row y.
-fn nearest_unsafe_cells(openings: [Opening], y: Int) -> List<Point> {
-  width = openings.size
+fn nearest_unsafe_cells(map: SafetyMap, openings: [Opening], y: Int) -> List<Point> {
+  proved require are_openings(map, y, openings)
+  claim result.size == map.width
+  claim every x, cell in result { is_nearest_unsafe(map, x, y, cell) }
+
+  width = map.width
 
   // The columns just off each side of the map are unsafe all the way down.
   offers = List.filled_by(width + 2, index => {
@@ -73,21 +131,53 @@ fn nearest_unsafe_cells(openings: [Opening], y: Int) -> List<Point> {
 
   var chosen = List.filled(width, 0)
   choose_offers(offers, y, 0, width, 0, width + 1, edit chosen)
+  prove every x in 0..width { is_nearest_unsafe(map, x, y, offers[chosen[x]]) } by {
+    best_offer_is_nearest(map, openings, offers, x, y, chosen[x])
+  }
+
   chosen.map(index => offers[index])
+}
+
+// The site is safe, and its nearest unsafe cell and the distance to it are true.
+pub spec fn is_measured(map: SafetyMap, best: Best) -> Bool {
+  not is_unsafe(map, best.site.x, best.site.y)
+    and is_nearest_unsafe(map, best.site.x, best.site.y, best.nearest_unsafe)
+    and best.squared_distance == span(best.site.x, best.site.y, best.nearest_unsafe)
 }
 
 // Returns none if no site is safe. A tie goes to the highest row, and then to the leftmost site.
 pub fn find(map: SafetyMap) -> Best? {
+  claim if result is some(best) { is_measured(map, best) }
+
+  // No site is farther from every unsafe cell, and if there's no best site then none is safe.
+  claim every y in 0..map.rows.size {
+    every x in 0..map.width {
+      if result is some(best) {
+        has_unsafe_within(map, x, y, best.squared_distance)
+      } else {
+        is_unsafe(map, x, y)
+      }
+    }
+  }
+
   var best: Best? = none
   var openings = List.filled(map.width, Opening { above: -1, below: -1 })
   for y in 0..map.rows.size {
+    invariant are_openings(map, y - 1, openings)
+    invariant is_best_before(map, best, 0, y)
+
     openings = List.filled_by(map.width, x => next_opening(map, x, y, openings[x]))
-    for x, nearest_unsafe in nearest_unsafe_cells(openings, y) {
+    for x, nearest_unsafe in nearest_unsafe_cells(map, openings, y) {
+      invariant is_best_before(map, best, x, y)
+
+      spec before = best
       site = Point { x, y }
       distance = squared_distance(site, nearest_unsafe)
       if distance > (best?.squared_distance else 0) {
         best = Best { site, nearest_unsafe, squared_distance: distance }
       }
+
+      proof one_more_site(map, before, best, x, y, nearest_unsafe)
     }
   }
 

@@ -1,0 +1,159 @@
+part of best_site
+
+spec fn is_opening(map: SafetyMap, x: Int, y: Int, opening: Opening) -> Bool {
+  opening.above <= y <= opening.below
+    and is_unsafe(map, x, opening.above)
+    and is_unsafe(map, x, opening.below)
+    and every row in opening.above + 1..opening.below { not is_unsafe(map, x, row) }
+}
+
+spec fn are_openings(map: SafetyMap, y: Int, openings: [Opening]) -> Bool {
+  openings.size == map.width and every x, opening in openings { is_opening(map, x, y, opening) }
+}
+
+spec fn is_by_column(offers: [Point]) -> Bool {
+  every index, offer in offers { offer.x == index - 1 }
+}
+
+// No offer in from..to is nearer to (x, y) than the winner.
+spec fn beats(offers: [Point], x: Int, y: Int, winner: Int, from: Int, to: Int) -> Bool {
+  0 <= winner < offers.size and every index in 0..offers.size {
+    if from <= index < to { span(x, y, offers[winner]) <= span(x, y, offers[index]) }
+  }
+}
+
+// Moving a site to the right never favors the cell that's on the left.
+proof fn moving_right(left: Point, right: Point, y: Int, x: Int, later_x: Int) {
+  require left.x <= right.x, x <= later_x
+  claim span(later_x, y, right) - span(later_x, y, left) <= span(x, y, right) - span(x, y, left)
+
+  mul_nonnegative(right.x - left.x, later_x - x)
+}
+
+proof fn still_beats_left(offers: [Point], y: Int, winner: Int, x: Int, later_x: Int) {
+  require is_by_column(offers), x <= later_x, beats(offers, x, y, winner, 0, winner)
+  claim beats(offers, later_x, y, winner, 0, winner)
+
+  prove every index in 0..winner {
+    span(later_x, y, offers[winner]) <= span(later_x, y, offers[index])
+  } by {
+    moving_right(offers[index], offers[winner], y, x, later_x)
+  }
+}
+
+proof fn still_beats_right(offers: [Point], y: Int, winner: Int, x: Int, earlier_x: Int) {
+  require is_by_column(offers), earlier_x <= x, beats(offers, x, y, winner, winner, offers.size)
+  claim beats(offers, earlier_x, y, winner, winner, offers.size)
+
+  prove every index in winner..offers.size {
+    span(earlier_x, y, offers[winner]) <= span(earlier_x, y, offers[index])
+  } by {
+    moving_right(offers[winner], offers[index], y, earlier_x, x)
+  }
+}
+
+proof fn squares_grow(near: Int, far: Int) {
+  require near.abs() <= far.abs()
+  claim near * near <= far * far
+
+  product_grows(near.abs(), near.abs(), far.abs(), far.abs())
+}
+
+spec fn are_offers(openings: [Opening], offers: [Point], y: Int) -> Bool {
+  offers.size == openings.size + 2
+    and is_by_column(offers)
+    and offers[0].y == y
+    and offers[offers.size - 1].y == y
+    and every x, opening in openings {
+      offers[x + 1].y
+        == if y - opening.above <= opening.below - y { opening.above } else { opening.below }
+    }
+}
+
+// An unsafe cell is never nearer than its column's offer, or the edge's if it's beyond the edge.
+proof fn an_offer_is_as_near(
+  map: SafetyMap,
+  openings: [Opening],
+  offers: [Point],
+  x: Int,
+  y: Int,
+  winner: Int,
+  other: Point,
+) {
+  require are_openings(map, y, openings), are_offers(openings, offers, y), 0 <= x < map.width
+  require beats(offers, x, y, winner, 0, offers.size), is_unsafe(map, other.x, other.y)
+  claim span(x, y, offers[winner]) <= span(x, y, other)
+
+  spec offer = offers[min(max(other.x + 1, 0), offers.size - 1)]
+  squares_grow(offer.x - x, other.x - x)
+  squares_grow(offer.y - y, other.y - y)
+}
+
+proof fn best_offer_is_nearest(
+  map: SafetyMap,
+  openings: [Opening],
+  offers: [Point],
+  x: Int,
+  y: Int,
+  winner: Int,
+) {
+  require are_openings(map, y, openings), are_offers(openings, offers, y), 0 <= x < map.width
+  require beats(offers, x, y, winner, 0, offers.size)
+  claim is_nearest_unsafe(map, x, y, offers[winner])
+
+  prove if 0 < winner <= map.width { is_opening(map, winner - 1, y, openings[winner - 1]) }
+  prove every other: Point {
+    if is_unsafe(map, other.x, other.y) { span(x, y, offers[winner]) <= span(x, y, other) }
+  } by {
+    an_offer_is_as_near(map, openings, offers, x, y, winner, other)
+  }
+}
+
+spec fn is_no_better(map: SafetyMap, found: Best?, x: Int, y: Int) -> Bool {
+  if found is some(best) {
+    has_unsafe_within(map, x, y, best.squared_distance)
+  } else {
+    is_unsafe(map, x, y)
+  }
+}
+
+// `found` is the best of the sites that come before (end_x, end_y) in reading order.
+spec fn is_best_before(map: SafetyMap, found: Best?, end_x: Int, end_y: Int) -> Bool {
+  (if found is some(best) { is_measured(map, best) and best.squared_distance > 0 } else { true })
+    and every y in 0..map.rows.size {
+      every x in 0..map.width {
+        if y < end_y or (y == end_y and x < end_x) { is_no_better(map, found, x, y) }
+      }
+    }
+}
+
+proof fn only_unsafe_cells_are_at_zero(map: SafetyMap, site: Point, cell: Point) {
+  require is_nearest_unsafe(map, site.x, site.y, cell)
+  claim (span(site.x, site.y, cell) <= 0) == is_unsafe(map, site.x, site.y)
+
+  prove span(site.x, site.y, site) == 0
+}
+
+proof fn one_more_site(map: SafetyMap, before: Best?, after: Best?, x: Size, y: Size, cell: Point) {
+  require is_best_before(map, before, x, y), is_nearest_unsafe(map, x, y, cell)
+  require if span(x, y, cell) > (before?.squared_distance else 0) {
+    after is some(best)
+      and best.site == Point { x, y }
+      and best.nearest_unsafe == cell
+      and best.squared_distance == span(x, y, cell)
+  } else {
+    after == before
+  }
+
+  claim is_best_before(map, after, x + 1, y)
+
+  only_unsafe_cells_are_at_zero(map, Point { x, y }, cell)
+  prove is_no_better(map, after, x, y)
+  prove every row in 0..map.rows.size {
+    every column in 0..map.width {
+      if is_no_better(map, before, column, row) { is_no_better(map, after, column, row) }
+    }
+  } by {
+    prove span(column, row, Point { x: column, y: row }) == 0
+  }
+}
