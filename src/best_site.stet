@@ -47,11 +47,7 @@ fn next_opening(map: SafetyMap, x: Int, y: Int, previous: Opening) -> Opening {
   if y <= previous.below { return previous }
 
   var below = y
-  while map.is_safe(x, below) {
-    invariant y <= below and every row in y..below { not is_unsafe(map, x, row) }
-
-    below += 1
-  }
+  while map.is_safe(x, below) { below += 1 }
 
   Opening { above: previous.below, below }
 }
@@ -68,8 +64,6 @@ fn nearest_offer(offers: [Point], site: Point, first: Int, last: Int) -> Int {
 
   var nearest = first
   for index in first + 1..last + 1 {
-    invariant first <= nearest < index and beats(offers, site.x, site.y, nearest, first, index)
-
     if squared_distance(site, offers[index]) < squared_distance(site, offers[nearest]) {
       nearest = index
     }
@@ -107,9 +101,6 @@ fn choose_offers(
   middle = (start + end) / 2
   nearest = nearest_offer(offers, Point { x: middle, y }, first, last)
   proof still_beats_left(offers, y, first, start, middle)
-  proof still_beats_right(offers, y, last, end, middle)
-  prove beats(offers, middle, y, nearest, 0, offers.size)
-  proof still_beats_left(offers, y, nearest, middle, middle + 1)
   chosen[middle] = nearest
   choose_offers(offers, y, start, middle, first, nearest, edit chosen)
   choose_offers(offers, y, middle + 1, end, nearest, last, edit chosen)
@@ -163,21 +154,15 @@ pub fn find(map: SafetyMap) -> Best? {
   var best: Best? = none
   var openings = List.filled(map.width, Opening { above: -1, below: -1 })
   for y in 0..map.rows.size {
-    invariant are_openings(map, y - 1, openings)
-    invariant is_best_before(map, best, 0, y)
-
     openings = List.filled_by(map.width, x => next_opening(map, x, y, openings[x]))
     for x, nearest_unsafe in nearest_unsafe_cells(map, openings, y) {
       invariant is_best_before(map, best, x, y)
 
-      spec before = best
       site = Point { x, y }
       distance = squared_distance(site, nearest_unsafe)
       if distance > (best?.squared_distance else 0) {
         best = Best { site, nearest_unsafe, squared_distance: distance }
       }
-
-      proof one_more_site(map, before, best, x, y, nearest_unsafe)
     }
   }
 

@@ -106,7 +106,7 @@ pub fn resting_planes(feet: [Foot; 4]) -> [Plane?; 4] {
     or any found in result { found is not none }
 
   [a, b, c, d] = feet
-  proof some_foot_can_lift(a, b, c, d)
+  proof some_foot_can_lift(a, b, c, d)  // This is why the four are never all none.
   [
     resting_plane(b, c, d, a),
     resting_plane(a, c, d, b),

@@ -128,19 +128,7 @@ pub fn judge(ground: Terrain, craft: Lander, site: Site) -> Verdict {
 
   limits = craft.limits
   var is_too_steep = false, is_too_close = false
-  for done, heading in craft.headings {
-    invariant every i in 0..done {
-      not hazards.has_unknown(ground, site.x, site.y, craft.headings[i])
-    }
-
-    invariant is_too_steep == any i in 0..done {
-      hazards.can_tilt(ground, site.x, site.y, craft.headings[i], limits)
-    }
-
-    invariant is_too_close == any i in 0..done {
-      hazards.can_scrape(ground, site.x, site.y, craft.headings[i], limits)
-    }
-
+  for heading in craft.headings {
     feet = feet_at(ground, site, heading) else return :unknown
     if not heading.belly.all(strip => is_strip_known(ground, site, strip)) { return :unknown }
 

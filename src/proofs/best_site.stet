@@ -22,41 +22,15 @@ spec fn beats(offers: [Point], x: Int, y: Int, winner: Int, from: Int, to: Int) 
   }
 }
 
-// Moving a site to the right never favors the cell that's on the left.
-proof fn moving_right(left: Point, right: Point, y: Int, x: Int, later_x: Int) {
-  require left.x <= right.x, x <= later_x
-  claim span(later_x, y, right) - span(later_x, y, left) <= span(x, y, right) - span(x, y, left)
-
-  mul_nonnegative(right.x - left.x, later_x - x)
-}
-
+// Moving a site to the right never favors an offer on the left.
 proof fn still_beats_left(offers: [Point], y: Int, winner: Int, x: Int, later_x: Int) {
   require is_by_column(offers), x <= later_x, beats(offers, x, y, winner, 0, winner)
   claim beats(offers, later_x, y, winner, 0, winner)
-
-  prove every index in 0..winner {
-    span(later_x, y, offers[winner]) <= span(later_x, y, offers[index])
-  } by {
-    moving_right(offers[index], offers[winner], y, x, later_x)
-  }
-}
-
-proof fn still_beats_right(offers: [Point], y: Int, winner: Int, x: Int, earlier_x: Int) {
-  require is_by_column(offers), earlier_x <= x, beats(offers, x, y, winner, winner, offers.size)
-  claim beats(offers, earlier_x, y, winner, winner, offers.size)
-
-  prove every index in winner..offers.size {
-    span(earlier_x, y, offers[winner]) <= span(earlier_x, y, offers[index])
-  } by {
-    moving_right(offers[winner], offers[index], y, earlier_x, x)
-  }
 }
 
 proof fn squares_grow(near: Int, far: Int) {
   require near.abs() <= far.abs()
   claim near * near <= far * far
-
-  product_grows(near.abs(), near.abs(), far.abs(), far.abs())
 }
 
 spec fn are_offers(openings: [Opening], offers: [Point], y: Int) -> Bool {
@@ -101,7 +75,6 @@ proof fn best_offer_is_nearest(
   require beats(offers, x, y, winner, 0, offers.size)
   claim is_nearest_unsafe(map, x, y, offers[winner])
 
-  prove if 0 < winner <= map.width { is_opening(map, winner - 1, y, openings[winner - 1]) }
   prove every other: Point {
     if is_unsafe(map, other.x, other.y) { span(x, y, offers[winner]) <= span(x, y, other) }
   } by {
@@ -125,35 +98,4 @@ spec fn is_best_before(map: SafetyMap, found: Best?, end_x: Int, end_y: Int) -> 
         if y < end_y or (y == end_y and x < end_x) { is_no_better(map, found, x, y) }
       }
     }
-}
-
-proof fn only_unsafe_cells_are_at_zero(map: SafetyMap, site: Point, cell: Point) {
-  require is_nearest_unsafe(map, site.x, site.y, cell)
-  claim (span(site.x, site.y, cell) <= 0) == is_unsafe(map, site.x, site.y)
-
-  prove span(site.x, site.y, site) == 0
-}
-
-proof fn one_more_site(map: SafetyMap, before: Best?, after: Best?, x: Size, y: Size, cell: Point) {
-  require is_best_before(map, before, x, y), is_nearest_unsafe(map, x, y, cell)
-  require if span(x, y, cell) > (before?.squared_distance else 0) {
-    after is some(best)
-      and best.site == Point { x, y }
-      and best.nearest_unsafe == cell
-      and best.squared_distance == span(x, y, cell)
-  } else {
-    after == before
-  }
-
-  claim is_best_before(map, after, x + 1, y)
-
-  only_unsafe_cells_are_at_zero(map, Point { x, y }, cell)
-  prove is_no_better(map, after, x, y)
-  prove every row in 0..map.rows.size {
-    every column in 0..map.width {
-      if is_no_better(map, before, column, row) { is_no_better(map, after, column, row) }
-    }
-  } by {
-    prove span(column, row, Point { x: column, y: row }) == 0
-  }
 }

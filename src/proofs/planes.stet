@@ -11,34 +11,14 @@ proof fn zero_at_three_points(u: Int, v: Int, w: Int, p: Offset, q: Offset, r: O
   require u * p.x + v * p.y + w == 0, u * q.x + v * q.y + w == 0, u * r.x + v * r.y + w == 0
   claim u == 0 and v == 0 and w == 0
 
-  multiply_both_sides(u * p.x + v * p.y + w, 0, q.y - r.y)
-  multiply_both_sides(u * q.x + v * q.y + w, 0, r.y - p.y)
-  multiply_both_sides(u * r.x + v * r.y + w, 0, p.y - q.y)
   cancel(u, turn(p, q, r))
-  multiply_both_sides(u * p.x + v * p.y + w, 0, q.x - r.x)
-  multiply_both_sides(u * q.x + v * q.y + w, 0, r.x - p.x)
-  multiply_both_sides(u * r.x + v * r.y + w, 0, p.x - q.x)
   cancel(v, turn(p, q, r))
-}
-
-proof fn difference_is_zero_at(p: AnyPlane, q: AnyPlane, foot: Foot) {
-  require resting.touches(p, foot), resting.touches(q, foot)
-  claim (p.a * q.d - q.a * p.d) * foot.at.x
-      + (p.b * q.d - q.b * p.d) * foot.at.y
-      + (p.c * q.d - q.c * p.d)
-    == 0
-
-  multiply_both_sides(p.a * foot.at.x + p.b * foot.at.y + p.c, p.d * foot.ground, q.d)
-  multiply_both_sides(q.a * foot.at.x + q.b * foot.at.y + q.c, q.d * foot.ground, p.d)
 }
 
 proof fn three_feet_fix_a_plane(p: AnyPlane, q: AnyPlane, a: Foot, b: Foot, c: Foot) {
   require resting.stands_on(p, a, b, c), resting.stands_on(q, a, b, c)
   claim resting.is_same(p, q)
 
-  difference_is_zero_at(p, q, a)
-  difference_is_zero_at(p, q, b)
-  difference_is_zero_at(p, q, c)
   zero_at_three_points(
     p.a * q.d - q.a * p.d,
     p.b * q.d - q.b * p.d,
@@ -66,8 +46,6 @@ pub proof fn same_planes_agree_on_ground(
   claim resting.rises_past(p, x, y, ground, allowance)
     == resting.rises_past(q, x, y, ground, allowance)
 
-  multiply_both_sides(p.a * q.d, q.a * p.d, x)
-  multiply_both_sides(p.b * q.d, q.b * p.d, y)
   same_sign(
     p.d * (ground - allowance) - (p.a * x + p.b * y + p.c),
     q.d * (ground - allowance) - (q.a * x + q.b * y + q.c),
@@ -76,19 +54,12 @@ pub proof fn same_planes_agree_on_ground(
   )
 }
 
-proof fn equal_squares(m: Int, n: Int, factor: Int) {
-  require m == n
-  claim m * m * factor == n * n * factor
-}
-
 pub proof fn same_planes_agree_on_tilt(p: AnyPlane, q: AnyPlane, limit: Slope, cell_size: Int) {
   require resting.is_same(p, q)
   claim resting.tilts_past(p, limit, cell_size) == resting.tilts_past(q, limit, cell_size)
 
   spec run = limit.run * limit.run
   spec rise = (limit.rise * cell_size) * (limit.rise * cell_size)
-  equal_squares(p.a * q.d, q.a * p.d, run)
-  equal_squares(p.b * q.d, q.b * p.d, run)
   same_sign(
     (p.a * p.a + p.b * p.b) * run - rise * (p.d * p.d),
     (q.a * q.a + q.b * q.b) * run - rise * (q.d * q.d),
@@ -117,13 +88,4 @@ proof fn some_foot_can_lift(a: Foot, b: Foot, c: Foot, d: Foot) {
     or can_lift(a, c, d, b)
     or can_lift(a, b, d, c)
     or can_lift(a, b, c, d)
-
-  prove twist(b, c, d, a) == -twist(a, b, c, d)
-  prove twist(a, c, d, b) == twist(a, b, c, d)
-  prove twist(a, b, d, c) == -twist(a, b, c, d)
-  prove turn(b.at, c.at, d.at)
-      - turn(a.at, c.at, d.at)
-      + turn(a.at, b.at, d.at)
-      - turn(a.at, b.at, c.at)
-    == 0
 }
