@@ -74,11 +74,12 @@ fn crosses_itself(edges: [Edge]) -> Bool {
 
 // Returns the cells whose squares the outline covers or touches, from the top row down.
 pub fn strips_under(corners: [Offset]) -> List<Strip> {
+  start = corners.first() else fail Flaw.has_no_area
   edges = edges_of(corners)
   if crosses_itself(edges) { fail Flaw.crosses_itself }
-  if edges.sum(edge => edge.side(corners[0])) == 0 { fail Flaw.has_no_area }
+  if edges.sum(edge => edge.side(start)) == 0 { fail Flaw.has_no_area }
 
-  var low = corners[0], high = corners[0]
+  var low = start, high = start
   for corner in corners {
     low = Offset { x: min(low.x, corner.x), y: min(low.y, corner.y) }
     high = Offset { x: max(high.x, corner.x), y: max(high.y, corner.y) }
