@@ -21,4 +21,18 @@
 4. Nothing is rounded. Exactly at a limit passes, and any amount past it fails.
 5. Every reason on the map is true, so a site that passes every check is called safe.
 6. The best site is safe, and no site is farther from its nearest unsafe cell.
-7. A damaged or senseless input is refused with the place of the mistake, and never becomes a map.
+7. A malformed or senseless input is refused with the place of the mistake, and never becomes a map.
+
+## Other rules
+- A heading is refused if two of its feet share a cell or all four are in a line. Three in a line are
+  allowed, and so is a foot inside the triangle of the others.
+- An outline may be concave, run either way, and end by repeating its first corner. It's refused if
+  it crosses or touches itself or has no area, since corners out of order would cover too few cells.
+- An unknown or repeated field in the lander's file is refused, and so is an empty list of headings.
+- The top `belly` may be left out if every heading has its own.
+- Every terrain row has to be as long as the first. The file doesn't state its size, so one that was
+  cut off at the end of a row reads as a shorter map.
+- The cell under the lander's center matters only if a foot or the belly is over it.
+- Only the feet and the belly meet the ground. A foot is one cell, and the legs aren't checked.
+- `--site` lists every foot on unknown ground, or else the first unknown cell under the belly, and
+  shows no planes for that heading. A site off the map is bad input.
