@@ -1,5 +1,4 @@
 // The lander and its limits, and the JSON file that describes them.
-import arrays
 import json { Json }
 import ./geometry { CellSize, Length, Offset, Reach, Slope, turn }
 import ./outline { Strip }
@@ -59,7 +58,8 @@ fn parse_belly(corners: [Pair], path: Str) -> List<Strip> {
 }
 
 fn parse_heading(entry: HeadingEntry, common_belly: List<Strip>?, path: Str) -> Heading {
-  feet = arrays.map(entry.feet, offset_of)
+  pairs = entry.feet
+  feet = [offset_of(pairs[0]), offset_of(pairs[1]), offset_of(pairs[2]), offset_of(pairs[3])]
   [a, b, c, d] = feet
   if feet.any(foot => feet.count(other => other == foot) > 1) {
     fail Invalid { path: "{path}.feet", reason: "two feet are on the same cell" }
