@@ -113,6 +113,10 @@ test "bad input prints no map, and names the file and the place" with scenarios 
     expect run_command("field nowhere") == refused("nowhere: no such file or folder")
     expect run_command("- lander", input: "1 2\n3\n")
       == refused("-: line 2: this row's length is 1, but the first row's is 2")
+    expect run_command("- lander", input: "# note\n") == refused("-: there are no heights")
+    expect run_command("- lander", input: "1 2 3\r4 5 6\r") == refused(
+      "-: line 1: has a carriage return or a form feed inside it; end each line with LF or CR LF"
+    )
     expect run_command("lander lander") == refused(
       "lander: line 1, value 1: expected ? or a whole number from -1000000000 to 1000000000"
     )

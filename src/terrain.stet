@@ -18,6 +18,7 @@ pub fn Terrain.height_at(self, x: Int, y: Int) -> Height? {
 // Lines and a line's values are counted from 1.
 pub type ParseError =
   | no_rows
+  | stray_line_break(line: Int)
   | bad_height(line: Int, value: Int)
   | uneven_row(line: Int, found: Int, expected: Int)
 
@@ -25,12 +26,15 @@ pub ParseError is Shown {
   fn text(self) -> LogLine {
     match self {
       :no_rows => "there are no heights"
+      :stray_line_break(line) => "line {line}: has a carriage return or a form feed inside it; end each line with LF or CR LF"
       :bad_height(line, value) => "line {line}, value {value}: expected ? or a whole number from {-max_height} to {max_height}"
       :uneven_row(line, found, expected) =>
         "line {line}: this row's length is {found}, but the first row's is {expected}"
     }
   }
 }
+
+const form_feed: u8 = 12
 
 fn parse_cell(word: [u8]) -> Cell? {
   if word == "?".bytes { return unknown }
@@ -44,6 +48,13 @@ pub fn parse(source: [u8]) -> Terrain {
   for line in (source.strip_prefix("\u{feff}") else source).split('\n') {
     line_number += 1
     content = line.trim()
+
+    // An editor shows these as new lines. Read as spaces, they would join two rows into one, or
+    // hide a row in a comment.
+    if content.has('\r') or content.has(form_feed) {
+      fail ParseError.stray_line_break(line: line_number)
+    }
+
     if content.is_empty() or content.starts_with("#") { continue }
 
     var row = List<Cell>()

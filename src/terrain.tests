@@ -37,6 +37,12 @@ expect parse("1 2\n3 4 5\n") fails ParseError.uneven_row(line: 2, found: 3, expe
 expect parse("") fails ParseError.no_rows
 expect parse("# only a comment\n\n") fails ParseError.no_rows
 
+test "a carriage return or a form feed doesn't join rows, or hide one in a comment" {
+  stray = each("\r", "\u{c}")
+  expect parse("1 2 3{stray}4 5 6{stray}") fails ParseError.stray_line_break(line: 1)
+  expect parse("1 2\n# note{stray}3 4\n5 6\n") fails ParseError.stray_line_break(line: 2)
+}
+
 test "every height reads back" (columns: List<(Height?, Height?)>) {
   if columns.is_empty() { return }
   top = columns.map(column => word_for(column.0)).join(" ")
