@@ -1,6 +1,10 @@
 # Notes
 
 ## Open questions about the spec
+- **Should a terrain state its size, or end with a mark?** It does neither, so damage that leaves a
+  well-formed file is read as it stands. A file that's cut off after a row, or within a row's last
+  number (345 becomes 3), is a shorter map, and a comment that loses its newline takes in a row.
+  Requiring a last newline would catch the cut number, but refuse sound files that are accepted today.
 - **Does the belly turn with the heading?** The spec gives feet for each heading but one outline, and
   an outline can't be turned exactly in whole numbers. So it is never turned: every heading uses it
   as written, unless that heading gives its own. A belly that isn't round needs one for each heading.
@@ -32,8 +36,7 @@
 - The top `belly` may be left out if every heading has its own.
 - A terrain's lines end in LF or CR LF. A carriage return or a form feed inside a line is refused,
   even in a comment, since it could join two rows or hide one.
-- Every terrain row has to be as long as the first. The file doesn't state its size, so one that was
-  cut off at the end of a row reads as a shorter map.
+- Every terrain row has to be as long as the first.
 - The cell under the lander's center matters only if a foot or the belly is over it.
 - Only the feet and the belly meet the ground. A foot is one cell, and the legs aren't checked.
 - `--site` lists every foot on unknown ground, or else the first unknown cell under the belly, and

@@ -1,3 +1,5 @@
+import ./damage
+
 const sample = """
   \{
     "cell_size": 100, "max_tilt": \{"rise": 1, "run": 5}, "belly_height": 50, "min_clearance": 20,
@@ -72,4 +74,47 @@ test "a misspelled belly doesn't fall back on the common one" {
 test "a lander with no headings is refused" {
   (limits, _) = sample.cut_text(`"headings"`)
   expect parse(limits + `"headings": []}`) fails Invalid { path: "headings", .. }
+}
+
+// A file's whole numbers, and what's left without them, its spacing and its headings' names.
+data Skeleton { numbers: List<Int>, rest: List<u8> }
+
+fn skeleton_of(source: [u8]) -> Skeleton {
+  var numbers = List<Int>(), rest = List<u8>()
+  for index, piece in source.split_where(byte => byte == '"') {
+    if index % 2 == 1 {
+      if not rest.ends_with("name:") { rest.extend(piece) }
+      continue
+    }
+
+    for stretch in piece.chunks_by(byte => byte == '-' or byte.is_digit()) {
+      if stretch.to_int() is some(number) {
+        numbers.push(number)
+      } else {
+        rest.append(stretch.filter(byte => byte is not ' ' | '\t' | '\r' | '\n'))
+      }
+    }
+  }
+
+  Skeleton { numbers, rest }
+}
+
+fn offsets_in(numbers: [Int]) -> List<Offset> {
+  numbers.chunks(2).map(pair => Offset { x: pair[0], y: pair[1] })
+}
+
+test "a damaged file is refused, unless it's still a lander, which is then read as it stands" {
+  for damaged in damage.copies_damaged_at(sample, each(0..sample.size)) {
+    lander = parse(damaged) catch Invalid(_) { continue }
+    Skeleton { numbers, rest } = skeleton_of(damaged)
+    expect rest == skeleton_of(sample).rest and numbers.size == 37
+
+    Limits { cell_size, max_tilt, belly_height, min_clearance } = lander.limits
+    expect numbers[..5] == [cell_size, max_tilt.rise, max_tilt.run, belly_height, min_clearance]
+    expect lander.headings.size == 2
+    expect lander.headings[0].belly == outline.strips_under(offsets_in(numbers[5..13]))
+    expect lander.headings[0].feet[..] == offsets_in(numbers[13..21])
+    expect lander.headings[1].feet[..] == offsets_in(numbers[21..29])
+    expect lander.headings[1].belly == outline.strips_under(offsets_in(numbers[29..]))
+  }
 }

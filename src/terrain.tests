@@ -1,3 +1,5 @@
+import ./damage
+
 test "x counts columns from the left, and y rows from the top" {
   terrain = parse("1 2 3\n4 ? -6\n")
   expect terrain.width == 3 and terrain.rows.size == 2
@@ -55,4 +57,81 @@ test "every height reads back" (columns: List<(Height?, Height?)>) {
 
 fn word_for(height: Height?) -> Text {
   if height is some(known) { "{known}" } else { "?" }
+}
+
+type Reading = heights(List<List<Int?>>) | mistake(line: Int) | nothing
+
+fn reading_of(source: [u8]) -> Reading {
+  terrain = parse(source) catch e {
+    return match e {
+      :no_rows => :nothing
+      :stray_line_break(line) | :bad_height(line, _) | :uneven_row(line, _, _) => :mistake(line)
+    }
+  }
+
+  :heights(
+    List.filled_by(
+      terrain.rows.size,
+      y => List.filled_by(terrain.width, x => terrain.height_at(x, y).map(height => Int(height))),
+    )
+  )
+}
+
+// Returns none if a line isn't a row of heights, with only spaces and tabs between them.
+fn model_row(line: [u8]) -> List<Int?>? {
+  var row = List<Int?>()
+  for word in line.split_where(byte => byte is ' ' | '\t') {
+    match word {
+      [] => {}
+      ['?'] => row.push(none)
+      else => {
+        size = try (if word[0] is '+' | '-' { word[1..] } else { word }).parse_digits(10)
+        if size > 1_000_000_000 { return none }
+        row.push(if word[0] == '-' { -Int(size) } else { Int(size) })
+      }
+    }
+  }
+
+  row
+}
+
+// Reads a file as README.md and NOTES.md describe it.
+fn model_reading(source: [u8]) -> Reading {
+  var rows = List<List<Int?>>()
+  for index, whole in source.split_where(byte => byte == '\n') {
+    line = whole.trim()
+    if line.is_empty() or (line[0] == '#' and not line.any(byte => byte is '\r' | 12)) { continue }
+    row = model_row(line) else return :mistake(index + 1)
+    if rows.any(other => other.size != row.size) { return :mistake(index + 1) }
+    rows.push(row)
+  }
+
+  if rows.is_empty() { :nothing } else { :heights(rows) }
+}
+
+// In the first file, joining the two rows leaves no other row to differ from.
+const surveys: List<Text> = ["12 -3\n? 40\n", "# a\r\n7\t+8 9\r\n\r\n# b\n-1000000000 0 ?\n1 2 34"]
+
+test "a damaged file is read as it stands, or refused at the line of its first mistake" {
+  survey = each(surveys)
+  for damaged in damage.copies_damaged_at(survey, each(0..survey.size)) {
+    expect reading_of(damaged) == model_reading(damaged)
+  }
+}
+
+// Damage that leaves a well-formed file can't be noticed. A comment may hold any text, so one that
+// loses its newline takes in the next row, and a CR at either end of a row is only spacing.
+test "a byte that has no place in a terrain never changes the map" {
+  survey = each(surveys)
+  position = each(0..survey.size)
+  (earlier, line) = survey[..position].cut_last('\n')
+  if survey[position] == '\n' and (line else earlier).starts_with("#") { return }
+
+  for byte in 0..256 {
+    if "0123456789+-?# \t\n".bytes.has(u8(byte)) { continue }
+    if u8(byte).is_space() and not survey[position].is_space() { continue }
+    var damaged = copy survey.bytes
+    damaged[position] = u8(byte)
+    expect reading_of(damaged) is :mistake(_) or reading_of(damaged) == reading_of(survey)
+  }
 }
