@@ -1,3 +1,6 @@
+import random
+import ./outline_model { Shape }
+
 fn strips_of(corners: [(Int, Int)]) -> List<Strip> {
   strips_under(corners.map(((x, y)) => Offset { x, y }))
 }
@@ -67,14 +70,27 @@ fn model_is_under(corners: [(Int, Int)], x: Int, y: Int) -> Bool {
   angle.abs() > 3.0
 }
 
+fn shape_of(corners: [(Int, Int)]) -> Shape {
+  _ = strips_of(corners) catch flaw {
+    return match flaw {
+      :crosses_itself => :tangled
+      :has_no_area => :flat
+    }
+  }
+
+  :simple
+}
+
 type Near = Int where -6 <= it <= 6
 
 // Corners that would cross the outline so far are passed over, so that most runs end with a shape.
 test "the cells match a model's" (start: [(Near, Near); 3], more: List<(Near, Near)>) {
   var corners: List<(Int, Int)> = [], strips = List<Strip>()
   for (x, y) in start { corners.push((x, y)) }
+  expect shape_of(corners) == outline_model.shape_of(corners)
   strips = strips_of(corners) catch Flaw(_) { return }
   for (x, y) in more {
+    expect shape_of(corners + [(x, y)]) == outline_model.shape_of(corners + [(x, y)])
     strips = strips_of(corners + [(x, y)]) catch Flaw(_) { continue }
     corners.push((x, y))
   }
@@ -84,4 +100,63 @@ test "the cells match a model's" (start: [(Near, Near); 3], more: List<(Near, Ne
       expect is_under(strips, x, y) == model_is_under(corners, x, y)
     }
   }
+}
+
+test "every small outline is accepted or refused as the model says" {
+  (side, count) = each((4, 1), (4, 2), (4, 3), (4, 4), (3, 5))
+  spots = side * side
+  for choice in 0..spots.pow(count) {
+    corners = List.filled_by(count, index => {
+      spot = choice / spots.pow(index) % spots
+      (spot % side, spot / side)
+    })
+
+    expect shape_of(corners) == outline_model.shape_of(corners)
+  }
+}
+
+test "an outline with one corner moved is accepted or refused as the model says" (seed: u64) {
+  var rng = random.new(seed)
+  var corners = outline_model.random_outline(edit rng, (-3, -3), (3, 3))
+  moved = rng.below(corners.size)
+  for spot in 0..49 {
+    corners[moved] = (spot % 7 - 3, spot / 7 - 3)
+    expect shape_of(corners) == outline_model.shape_of(corners)
+  }
+}
+
+// Compares the cells on both sides of each strip's ends and around each corner, and some at random.
+fn expect_cells_match(corners: [(Int, Int)], edit rng: random.Rng) {
+  strips = strips_of(corners)
+  for strip in strips {
+    for x in [strip.first - 1, strip.first, strip.last, strip.last + 1] {
+      expect outline_model.is_under(corners, (x, strip.y)) == (strip.first <= x <= strip.last)
+    }
+  }
+
+  for (x, y) in corners {
+    for near in 0..9 {
+      cell = (x + near % 3 - 1, y + near / 3 - 1)
+      expect is_under(strips, cell.0, cell.1) == outline_model.is_under(corners, cell)
+    }
+
+    (u, v) = corners[rng.below(corners.size)]
+    cell = outline_model.random_spot(edit rng, (min(x, u), min(y, v)), (max(x, u), max(y, v)))
+    expect is_under(strips, cell.0, cell.1) == outline_model.is_under(corners, cell)
+  }
+}
+
+// Each outline fits in a box of some 4,000 cells, from square to as long as the reach allows.
+test "the cells match the model's, anywhere within reach" (seed: u64, is_tall: Bool) {
+  var rng = random.new(seed)
+  short = 2 + rng.below(1 << rng.below(7))
+  (width, height) = if is_tall { (short, 4000 / short) } else { (4000 / short, short) }
+  low = outline_model.random_spot(edit rng, (-1000, -1000), (1000 - width, 1000 - height))
+  corners = outline_model.random_outline(edit rng, low, (low.0 + width, low.1 + height))
+  expect_cells_match(corners, edit rng)
+}
+
+test "the cells match the model's, for a notched outline that reaches every limit" {
+  var rng = random.new(1)
+  expect_cells_match([(-1000, -997), (999, -1000), (-3, 7), (1000, 991), (-991, 1000)], edit rng)
 }
