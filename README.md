@@ -41,7 +41,8 @@ the site farthest from any unsafe cell. All comparisons are exact, in whole numb
 
 A site is written X,Y: its column and row, counted from 0 at the top left. `?` outranks the other
 reasons. Distance is in cells, in a straight line between their centers, and everything off the map
-counts as unsafe. A tie goes to the highest row, and then to the left.
+counts as unsafe. A tie between sites goes to the highest row, and then to the left. Of unsafe cells
+that are equally near the best site, the leftmost is printed, and then the highest.
 
 To see why one site got its verdict:
 

@@ -25,6 +25,16 @@ test "a tie goes to the highest row, and then to the left" {
   expect best_of(2, 2, [(0, 0)]) == (1, 0, 1)
 }
 
+test "of equally near unsafe cells, the leftmost is named, and then the highest" {
+  (unsafe_cells, expected) = each<(List<(Int, Int)>, Point)>(
+    ([], Point { x: -1, y: 2 }),
+    ([(4, 0), (0, 4)], Point { x: 0, y: 4 }),
+    ([(0, 4), (0, 0), (4, 0)], Point { x: 0, y: 0 }),
+  )
+
+  expect find(map_of(5, 5, unsafe_cells))?.nearest_unsafe == expected
+}
+
 test "distance is in a straight line" {
   expect best_of(7, 7, [(1, 1), (5, 1), (1, 5), (5, 5)]) == (3, 3, 8)
 }
@@ -40,14 +50,21 @@ test "the best site matches a search of every pair of cells" (
   for x in 0..width { hazards.extend([(x, -1), (x, Int(height))]) }
   for y in 0..height { hazards.extend([(-1, y), (Int(width), y)]) }
 
-  var expected: (Int, Int, Int)? = none, farthest = 0
+  var expected: Best? = none, farthest = 0
   for y in 0..height {
     for x in 0..width {
-      distance = hazards.map(((u, v)) => (u - x).pow(2) + (v - y).pow(2)).min()
+      (distance, u, v) = hazards.map(((u, v)) => ((u - x).pow(2) + (v - y).pow(2), u, v)).min()
         else panic("the edges are listed")
-      if distance > farthest { (expected, farthest) = ((x, y, distance), distance) }
+      if distance > farthest {
+        farthest = distance
+        expected = Best {
+          site: Point { x, y },
+          nearest_unsafe: Point { x: u, y: v },
+          squared_distance: distance,
+        }
+      }
     }
   }
 
-  expect best_of(width, height, hazards) == expected
+  expect find(map_of(width, height, hazards)) == expected
 }

@@ -66,14 +66,15 @@ test "README.md shows what its examples print" with scenarios {
   })
 }
 
-test "the map matches a slow model's" (seed: u64) with scenarios {
+test "the map, its legend and the best site match a slow model's" (seed: u64) with scenarios {
   sample = model.Case.new(seed)
-  expected = sample.expected_map()
+  expected = sample.expected_report()
   with_tool(() => {
     scenarios.write_file("lander", sample.lander_file())
-    outcome = run_command("- lander", input: sample.terrain_file())
-    expect outcome.stdout.first_bytes(expected.size + 1) == expected + "\n"
-    expect outcome.exit_code == if expected.has('.') { 0 } else { 1 }
+    expect run_command("- lander", input: sample.terrain_file()) == CommandResult {
+      stdout: expected,
+      exit_code: if expected.ends_with("best site: none\n") { 1 } else { 0 },
+    }
   })
 }
 
