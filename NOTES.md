@@ -41,3 +41,5 @@
 - Only the feet and the belly meet the ground. A foot is one cell, and the legs aren't checked.
 - `--site` lists every foot on unknown ground, or else the first unknown cell under the belly, and
   shows no planes for that heading. A site off the map is bad input.
+- `--site` gives each plane's clearance over the cell with the least room. A tie goes to the highest
+  row, and then to the left. A plane that all four feet touch is shown once.

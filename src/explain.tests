@@ -1,4 +1,5 @@
 import ./lander
+import ./model
 import ./terrain
 
 const two_headings = """
@@ -57,4 +58,44 @@ test "figures are rounded against the lander" {
 
 test "any plane's figures can be shown" (plane: Plane, cell: BellyCell, limits: Limits) {
   expect checks_text(plane, [cell], limits, Site { x: 0, y: 0 }).lines().size == 2
+}
+
+// Also checks, without the model, that the lines below the verdict give the same reasons as it
+// does.
+fn expect_working_matches(sample: model.Case, sites: [Site]) {
+  (ground, craft) = (terrain.parse(sample.terrain_file()), lander.parse(sample.lander_file()))
+  for site in sites {
+    text = site_text(ground, craft, site)
+    expect text == sample.expected_working(site.x, site.y)
+
+    lines = text.lines()
+    is_unknown = lines.any(line => line.starts_with("  unknown"))
+    expect lines[0].contains("unknown") == is_unknown
+    for check in ["tilt", "clearance"] {
+      has_failed = lines.any(line => line.starts_with("    {check}") and line.ends_with("FAILS"))
+      expect lines[0].contains(check) == (has_failed and not is_unknown)
+    }
+  }
+}
+
+test "the working matches a slow model's, at every site" (seed: u64) {
+  sample = model.Case.new(seed)
+  (width, height) = sample.size()
+  expect_working_matches(sample, List.filled_by(width * height, n => Site {
+    x: n % width,
+    y: n / width,
+  }))
+}
+
+test "the working matches the model's, with numbers at the ends of their ranges" (
+  seed: u64,
+  is_tall: Bool,
+) {
+  (x, y) = if is_tall { (3, 1000) } else { (1000, 3) }
+  expect_working_matches(model.Case.extreme(seed, (x, y)), [Site { x, y }])
+}
+
+test "the working matches the model's, for lopsided stances of the greatest reach" {
+  sample = model.Case.extreme(u64(each(0..8)), (1000, 1000))
+  expect_working_matches(sample, [Site { x: 1000, y: 1000 }])
 }

@@ -96,6 +96,19 @@ test "--site explains one site, and its exit code is that site's" with scenarios
   })
 }
 
+test "--site prints the model's working" (seed: u64, column: u8, row: u8) with scenarios {
+  sample = model.Case.new(seed)
+  (x, y) = (Int(column) % sample.size().0, Int(row) % sample.size().1)
+  expected = sample.expected_working(x, y)
+  with_tool(() => {
+    scenarios.write_file("lander", sample.lander_file())
+    expect run_command("- lander --site {x},{y}", input: sample.terrain_file()) == CommandResult {
+      stdout: expected,
+      exit_code: if expected.contains(": safe\n") { 0 } else { 1 },
+    }
+  })
+}
+
 test "--site has to name a cell of the map" with scenarios {
   with_tool(() => {
     outside = each("10,0", "0,6")

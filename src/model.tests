@@ -1,4 +1,4 @@
-// Random cases, and a slow model of the map that shares no code or formulas with the program.
+// Random cases, and a slow model of the output that shares no code or formulas with the program.
 import random
 import ./outline_model { Spot }
 
@@ -75,6 +75,43 @@ pub fn Case.new(seed: u64) -> Case {
   }
 }
 
+fn often_an_end(edit rng: random.Rng, low: Int, high: Int) -> Int {
+  [low, high, low + rng.below(high - low + 1)][rng.below(3)]
+}
+
+// The numbers fill their ranges. Each foot is in its own quarter of the map, up to `reach` from the
+// middle cell, and the only known ground is what that site needs.
+pub fn Case.extreme(seed: u64, reach: Spot) -> Case {
+  var rng = random.new(seed)
+  feet = [(-1, -1), (1, -1), (1, 1), (-1, 1)].map(((x, y)) => {
+    (x * often_an_end(edit rng, 1, reach.0), y * often_an_end(edit rng, 1, reach.1))
+  })
+
+  low = (
+    often_an_end(edit rng, -reach.0, reach.0 - 4),
+    often_an_end(edit rng, -reach.1, reach.1 - 4),
+  )
+  common_outline = outline_model.random_outline(edit rng, low, (low.0 + 4, low.1 + 4))
+  cells = cells_under(common_outline)
+  var heights = List.filled(2 * reach.1 + 1, List<Int?>.filled(2 * reach.0 + 1, none))
+  for (x, y) in feet + cells {
+    heights[reach.1 + y][reach.0 + x] = often_an_end(edit rng, -1_000_000_000, 1_000_000_000)
+  }
+
+  Case {
+    heights,
+    common_outline,
+    stances: [Stance { feet, own_outline: none, cells }],
+    cell_size: often_an_end(edit rng, 1, 1_000_000),
+    rise: often_an_end(edit rng, 0, 1_000_000),
+    run: often_an_end(edit rng, 1, 1_000_000),
+    belly_height: often_an_end(edit rng, 0, 1_000_000_000),
+    min_clearance: often_an_end(edit rng, 0, 1_000_000_000),
+  }
+}
+
+pub fn Case.size(self) -> Spot { (@heights[0].size, @heights.size) }
+
 pub fn Case.terrain_file(self) -> Text {
   @heights
     .map(row => row.map(cell => if cell is some(height) { "{height} " } else { "? " }).join(""))
@@ -113,6 +150,13 @@ fn Case.blend(self, a: Spot, b: Spot, c: Spot, spot: Spot) -> Int {
     + area(a, b, spot) * @known_height(c)
 }
 
+fn square(n: i128) -> i128 { n * n }
+
+// The plane rises by across / whole from one column to the next, and down / whole from row to row.
+fn Case.is_steep(self, across: Int, down: Int, whole: Int) -> Bool {
+  square(i128(across) * @run) + square(i128(down) * @run) > square(i128(@rise) * whole * @cell_size)
+}
+
 fn Case.symbol(self, x: Int, y: Int) -> Str {
   var tilts = false, scrapes = false
   for stance in @stances {
@@ -130,9 +174,7 @@ fn Case.symbol(self, x: Int, y: Int) -> Str {
 
       across = @blend(a, b, c, (x + 1, y)) - @blend(a, b, c, (x, y))
       down = @blend(a, b, c, (x, y + 1)) - @blend(a, b, c, (x, y))
-      if (across * @run).pow(2) + (down * @run).pow(2) > (@rise * whole * @cell_size).pow(2) {
-        tilts = true
-      }
+      if @is_steep(across, down, whole) { tilts = true }
 
       for spot in belly {
         room = @blend(a, b, c, spot) + whole * (@belly_height - @known_height(spot))
@@ -196,6 +238,116 @@ pub fn Case.expected_report(self) -> Text {
   })
 
   "{map}\n{legend.join("")}\n{best_site_text(map.lines())}"
+}
+
+fn decimal(ten_thousandths: i128) -> Text {
+  digits = "{ten_thousandths.abs()}".pad_start(5, '0')
+  sign = if ten_thousandths < 0 { "-" } else { "" }
+  "{sign}{digits.first_bytes(digits.size - 4)}.{digits.last_bytes(4)}"
+}
+
+fn outcome(passes: Bool) -> Str {
+  if passes { "passes" } else { "FAILS" }
+}
+
+// Starts just under a float's estimate, and counts up to the first figure that isn't too small.
+fn Case.tilt_line(self, across: Int, down: Int, whole: Int) -> Text {
+  estimate = F64(across).hypot(F64(down)) / F64(whole * @cell_size) * 10_000.0
+  var figure = i128(max(estimate.to_int_clamped(0, 1 << 60) - 100, 0))
+  while square(figure * whole * @cell_size)
+      < square(i128(across) * 10_000) + square(i128(down) * 10_000) {
+    figure += 1
+  }
+
+  "    tilt {decimal(figure)}, at most {@rise}/{@run}: {outcome(not @is_steep(across, down, whole))}\n"
+}
+
+fn Case.clearance_line(self, a: Spot, b: Spot, c: Spot, belly: [Spot]) -> Text {
+  whole = area(a, b, c)
+  rooms = belly.map(spot => {
+    (@blend(a, b, c, spot) + whole * (@belly_height - @known_height(spot)), spot.1, spot.0)
+  })
+
+  (room, y, x) = rooms.sorted()[0]
+  scaled = i128(room) * 10_000
+  figure = decimal((if room < 0 { scaled - (whole - 1) } else { scaled }) / whole)
+  "    clearance {figure} over {x},{y}, at least {@min_clearance}: {outcome(room >= whole * @min_clearance)}\n"
+}
+
+fn formula(across: Int, down: Int, middle: Int, whole: Int) -> Text {
+  common = across.gcd(down).gcd(middle.gcd(whole))
+  terms = "{across / common} dx + {down / common} dy + {middle / common}".replace("+ -", "- ")
+  if whole == common { terms } else { "({terms}) / {whole / common}" }
+}
+
+fn Case.heading_working(self, x: Int, y: Int, stance: Stance) -> Text {
+  feet = stance.feet.map(foot => (x + foot.0, y + foot.1))
+  belly = stance.cells.map(cell => (x + cell.0, y + cell.1))
+  var text = ""
+  for foot in feet {
+    if @height(foot) is none {
+      text.add("  unknown ground under the foot at {foot.0},{foot.1}\n")
+    }
+  }
+
+  if not text.is_empty() { return text }
+  if belly.first_where(spot => @height(spot) is none) is some(spot) {
+    return "  unknown ground under the belly at {spot.0},{spot.1}\n"
+  }
+
+  var stances = List<Text>()
+  for lifted in feet {
+    var others = feet.filter(foot => foot != lifted)
+    if area(others[0], others[1], others[2]) < 0 { others.reverse() }
+    (a, b, c) = (others[0], others[1], others[2])
+    whole = area(a, b, c)
+    lift = @blend(a, b, c, lifted) - whole * @known_height(lifted)
+    if whole == 0 or lift < 0 { continue }
+
+    middle = @blend(a, b, c, (x, y))
+    (across, down) = (@blend(a, b, c, (x + 1, y)) - middle, @blend(a, b, c, (x, y + 1)) - middle)
+    how = if lift == 0 {
+      "on all four feet"
+    } else {
+      "with the foot at {lifted.0},{lifted.1} lifted"
+    }
+
+    _ = stances.push_unique(
+      "  {how}: height = {formula(across, down, middle, whole)}\n"
+        + @tilt_line(across, down, whole)
+        + @clearance_line(a, b, c, belly)
+    )
+  }
+
+  stances.join("")
+}
+
+// What --site prints.
+pub fn Case.expected_working(self, x: Int, y: Int) -> Text {
+  var text = ""
+  for (symbol, meaning) in meanings {
+    if symbol == @symbol(x, y) { text.add("site {x},{y}: {meaning}\n") }
+  }
+
+  for index, stance in @stances {
+    text.add("heading \"h{index}\"\n{@heading_working(x, y, stance)}")
+  }
+
+  text
+}
+
+test "the random cases reach every kind of line in the working" {
+  workings = List.filled_by(100, seed => Case.new(u64(seed)).expected_working(2, 3)).join("")
+  part = each(
+    "all four",
+    "lifted",
+    "under the foot",
+    "under the belly",
+    "passes",
+    "FAILS",
+    "clearance -",
+  )
+  expect workings.count(part) >= 3
 }
 
 test "the random cases reach every verdict often" {
