@@ -67,3 +67,26 @@ pub spec fn are_cells_under(strips: [Strip], corners: [Offset]) -> Bool {
     every y: Int { has_cell(strips, x, y) == is_under(edges(corners), x, y) }
   }
 }
+
+pub spec fn share_a_point(a: Edge, b: Edge) -> Bool {
+  any spot: Spot { is_on(a, spot) and is_on(b, spot) }
+}
+
+// Two edges share a point, though neither follows the other.
+pub spec fn touches_itself(ring: [Edge]) -> Bool {
+  any later in 0..ring.size {
+    any earlier in 0..later - 1 {
+      later - earlier < ring.size - 1 and share_a_point(ring[earlier], ring[later])
+    }
+  }
+}
+
+// Twice the area, by the shoelace formula. Its sign says which way the outline runs.
+pub spec fn doubled_area(ring: [Edge]) -> Int {
+  ring.sum(edge => edge.from.x * edge.to.y - edge.to.x * edge.from.y)
+}
+
+pub spec fn is_sound(corners: [Offset]) -> Bool {
+  opaque
+  not touches_itself(edges(corners)) and doubled_area(edges(corners)) != 0
+}

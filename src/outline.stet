@@ -2,7 +2,7 @@
 import ./coverage { Spot }
 import ./geometry { Offset, Reach, turn }
 
-part proofs/outline
+part proofs/outline, proofs/outline_flaws
 
 // The cells of one row from `first` to `last`, including both, as offsets from the lander's center.
 pub data Strip { y: Reach, first: Reach, last: Reach } where first <= last
@@ -23,13 +23,30 @@ fn Edge.spans(self, point: Offset) -> Bool {
 }
 
 // Positive on one side of the edge's line, negative on the other, and 0 on it.
-fn Edge.side(self, point: Offset) -> Int { turn(@from, @to, point) }
+fn Edge.side(self, point: Offset) -> Int {
+  claim result == side_of(self, point)
 
-fn Edge.has(self, point: Offset) -> Bool { @spans(point) and @side(point) == 0 }
+  turn(@from, @to, point)
+}
 
-fn Edge.separates(self, other: Edge) -> Bool { @side(other.from) * @side(other.to) < 0 }
+fn Edge.has(self, point: Offset) -> Bool {
+  claim result == holds(self, point)
+
+  @spans(point) and @side(point) == 0
+}
+
+fn Edge.separates(self, other: Edge) -> Bool {
+  claim result == straddles(other, self)
+
+  proof opposite_signs(@side(other.from), @side(other.to))
+  @side(other.from) * @side(other.to) < 0
+}
 
 fn Edge.meets(self, other: Edge) -> Bool {
+  proved require @from != @to, other.from != other.to
+  claim result == coverage.share_a_point(self, other)
+
+  proof meeting_is_sharing(self, other)
   (@separates(other) and other.separates(self))
     or @has(other.from)
     or @has(other.to)
@@ -82,6 +99,9 @@ fn edges_of(corners: [Offset]) -> List<Edge> {
 }
 
 fn crosses_itself(edges: [Edge]) -> Bool {
+  proved require every edge in edges { edge.from != edge.to }
+  claim result == coverage.touches_itself(edges)
+
   for later in 2..edges.size {
     // Neighbors share a corner, and the last edge is a neighbor of the first.
     start = if later == edges.size - 1 { 1 } else { 0 }
@@ -93,6 +113,8 @@ fn crosses_itself(edges: [Edge]) -> Bool {
 
 // Returns the cells whose squares the outline covers or touches, from the top row down.
 pub fn strips_under(corners: [Offset]) -> List<Strip> {
+  claim succeeds == coverage.is_sound(corners)
+  claim (fails Flaw.crosses_itself) == coverage.touches_itself(coverage.edges(corners))
   claim if succeeds {
     coverage.are_cells_under(result, corners) and result.size > 0
   }
@@ -100,6 +122,7 @@ pub fn strips_under(corners: [Offset]) -> List<Strip> {
   start = corners.first() else fail Flaw.has_no_area
   edges = edges_of(corners)
   if crosses_itself(edges) { fail Flaw.crosses_itself }
+  proof fan_is_area(edges, start, start)
   if edges.sum(edge => edge.side(start)) == 0 { fail Flaw.has_no_area }
 
   var low = start, high = start
