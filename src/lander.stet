@@ -1,5 +1,6 @@
 // The lander and its limits, and the JSON file that describes them.
 import json { Json }
+import ./coverage
 import ./geometry { CellSize, Length, Offset, Reach, Slope, turn }
 import ./outline { Strip }
 import ./planes { Allowance }
@@ -26,6 +27,8 @@ pub type Heading {
 }
   // Feet that are all in a line would have no plane to check.
   claim not resting.all_in_line(@feet[0], @feet[1], @feet[2], @feet[3])
+  // A belly with no cells would clear any rock.
+  claim @belly.size > 0
 
 type Pair = (Reach, Reach)
 
@@ -49,15 +52,84 @@ pub Invalid is Shown {
   }
 }
 
+spec fn at(pair: Pair) -> Offset { Offset { x: pair.0, y: pair.1 } }
+
+spec fn corners_of(pairs: [Pair]) -> [Offset] { pairs.map(pair => at(pair)) }
+
+// A heading's own outline, or else the common one.
+spec fn outline_for(entry: HeadingEntry, common: List<Pair>?) -> List<Pair>? {
+  if entry.belly is none { common } else { entry.belly }
+}
+
+spec fn are_sensible_feet(feet: [Pair; 4]) -> Bool {
+  (every j in 0..4 {
+    every i in 0..j { feet[i] != feet[j] }
+  }) and not resting.all_in_line(at(feet[0]), at(feet[1]), at(feet[2]), at(feet[3]))
+}
+
+spec fn is_sensible_heading(entry: HeadingEntry, common: List<Pair>?) -> Bool {
+  are_sensible_feet(entry.feet)
+    and outline_for(entry, common) is some(pairs)
+    and coverage.is_sound(corners_of(pairs))
+}
+
+spec fn is_sensible(file: LanderFile) -> Bool {
+  file.headings.size > 0
+    and (if file.belly is some(pairs) { coverage.is_sound(corners_of(pairs)) })
+    and every entry in file.headings { is_sensible_heading(entry, file.belly) }
+}
+
+spec fn is_heading_of(heading: Heading, entry: HeadingEntry, common: List<Pair>?) -> Bool {
+  heading.name == entry.name
+    and (every i in 0..4 { heading.feet[i] == at(entry.feet[i]) })
+    and outline_for(entry, common) is some(pairs)
+    and coverage.are_cells_under(heading.belly, corners_of(pairs))
+}
+
+// The lander has the file's limits and all of its headings, each with the cells under its outline.
+spec fn is_lander_of(craft: Lander, file: LanderFile) -> Bool {
+  craft.limits.cell_size == file.cell_size
+    and craft.limits.max_tilt == file.max_tilt
+    and craft.limits.belly_height == file.belly_height
+    and craft.limits.min_clearance == file.min_clearance
+    and craft.headings.size == file.headings.size
+    and every i, entry in file.headings { is_heading_of(craft.headings[i], entry, file.belly) }
+}
+
 fn offset_of(pair: Pair) -> Offset { Offset { x: pair.0, y: pair.1 } }
 
 fn parse_belly(corners: [Pair], path: Str) -> List<Strip> {
+  claim succeeds == coverage.is_sound(corners_of(corners))
+  claim if succeeds {
+    coverage.are_cells_under(result, corners_of(corners)) and result.size > 0
+  }
+
+  prove corners.map(offset_of) == corners_of(corners)
   outline.strips_under(corners.map(offset_of)) catch flaw {
     fail Invalid { path, reason: flaw.message }
   }
 }
 
 fn parse_heading(entry: HeadingEntry, common_belly: List<Strip>?, path: Str) -> Heading {
+  proved require if common_belly is some(strips) { strips.size > 0 }
+  claim succeeds
+    == (are_sensible_feet(entry.feet)
+      and if entry.belly is some(corners) {
+        coverage.is_sound(corners_of(corners))
+      } else {
+        common_belly is not none
+      })
+
+  claim if succeeds {
+    result.name == entry.name
+      and (every i in 0..4 { result.feet[i] == at(entry.feet[i]) })
+      and if entry.belly is some(corners) {
+        coverage.are_cells_under(result.belly, corners_of(corners))
+      } else {
+        common_belly == result.belly
+      }
+  }
+
   pairs = entry.feet
   feet = [offset_of(pairs[0]), offset_of(pairs[1]), offset_of(pairs[2]), offset_of(pairs[3])]
   [a, b, c, d] = feet
@@ -82,6 +154,12 @@ fn parse_heading(entry: HeadingEntry, common_belly: List<Strip>?, path: Str) -> 
 }
 
 pub fn parse(source: [u8]) -> Lander {
+  claim if json.decode_strict<LanderFile>(source) returns file {
+    succeeds == is_sensible(file) and if succeeds { is_lander_of(result, file) }
+  } else {
+    fails
+  }
+
   file = json.decode_strict<LanderFile>(source) catch e {
     fail Invalid { path: e.path, reason: e.reason }
   }
@@ -98,6 +176,12 @@ pub fn parse(source: [u8]) -> Lander {
 
   var headings = List<Heading>()
   for index, entry in file.headings {
+    invariant headings.size == index
+    invariant every i in 0..index {
+      is_sensible_heading(file.headings[i], file.belly)
+        and is_heading_of(headings[i], file.headings[i], file.belly)
+    }
+
     headings.push(parse_heading(entry, common_belly, "headings[{index}]"))
   }
 

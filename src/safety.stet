@@ -1,5 +1,6 @@
 // Decides whether a site is safe. A site is the cell under the lander's center.
 import parallel
+import ./coverage { Spot }
 import ./geometry { Height, Offset }
 import ./hazards
 import ./lander { Heading, Lander, Limits }
@@ -141,6 +142,36 @@ pub fn judge(ground: Terrain, craft: Lander, site: Site) -> Verdict {
   }
 
   verdict_for(is_too_steep, is_too_close)
+}
+
+// The harm that must never happen, in terms of the outline and not its strips. Pick a site that
+// `judge` or `survey` calls safe, a heading, a point that its outline covers and a way to rest. The
+// ground in that point's cell is known and leaves the belly its room, and the lander isn't too
+// steep.
+pub proof fn safe_site_does_no_harm(
+  ground: Terrain,
+  craft: Lander,
+  site: Site,
+  heading: Heading,
+  corners: [Offset],
+  spot: Spot,
+  cell: Offset,
+  plane: AnyPlane,
+) {
+  require craft.headings.has(heading), coverage.are_cells_under(heading.belly, corners)
+  require coverage.is_covered(coverage.edges(corners), spot),
+    coverage.is_in_cell(spot, cell.x, cell.y)
+  require resting.rests(plane, hazards.feet_on(ground, site.x, site.y, heading))
+  require is_right(:safe, ground, craft, site.x, site.y)
+  claim hazards.are_feet_known(ground, site.x, site.y, heading)
+  claim hazards.is_known(ground, site.x + cell.x, site.y + cell.y)
+    and plane.a * cell.x + plane.b * cell.y + plane.c + plane.d * craft.limits.belly_height
+      >= plane.d * (ground.rows[site.y + cell.y][site.x + cell.x] + craft.limits.min_clearance)
+  claim not resting.tilts_past(plane, craft.limits.max_tilt, craft.limits.cell_size)
+
+  prove coverage.is_under(coverage.edges(corners), cell.x, cell.y)
+
+  belly_clears_cell(ground, site, heading, craft.limits, plane, cell)
 }
 
 // A verdict for every cell of the terrain, a row at a time from the top.

@@ -129,3 +129,38 @@ proof fn these_planes_settle_clearance(
     same_planes_agree_on_belly(ground, site, heading.belly, p, q, allowance)
   }
 }
+
+proof fn belly_clears_cell(
+  ground: Terrain,
+  site: Site,
+  heading: Heading,
+  limits: Limits,
+  plane: AnyPlane,
+  cell: Offset,
+) {
+  require coverage.has_cell(heading.belly, cell.x, cell.y)
+  require resting.rests(plane, hazards.feet_on(ground, site.x, site.y, heading))
+  require not hazards.has_unknown(ground, site.x, site.y, heading)
+  require not hazards.can_scrape(ground, site.x, site.y, heading, limits)
+  claim hazards.is_known(ground, site.x + cell.x, site.y + cell.y)
+    and not resting.rises_past(
+      plane,
+      cell.x,
+      cell.y,
+      ground.rows[site.y + cell.y][site.x + cell.x],
+      limits.belly_height - limits.min_clearance,
+    )
+
+  if heading.belly.first_where(strip => strip.y == cell.y and strip.first <= cell.x <= strip.last)
+      is some(strip) {
+    prove hazards.is_strip_known(ground, site.x, site.y, strip)
+    prove not hazards.has_rock(
+      ground,
+      site.x,
+      site.y,
+      strip,
+      plane,
+      limits.belly_height - limits.min_clearance,
+    )
+  }
+}
