@@ -1,5 +1,6 @@
 // The height grid, and its file: a line for each row, with a whole number or ? for each cell.
 import ./geometry { Height, max_height }
+import ./terrain_format
 
 // A height, or `unknown`. A large grid of optionals would take several times the memory.
 pub type Cell = i32 where unknown <= it <= max_height
@@ -37,15 +38,52 @@ pub ParseError is Shown {
 const form_feed: u8 = 12
 
 fn parse_cell(word: [u8]) -> Cell? {
+  claim (result is not none) == terrain_format.is_cell(word)
+  claim if result is some(cell) { terrain_format.spells(word, cell) }
+
   if word == "?".bytes { return unknown }
   height = try Height.of(try word.to_int())
   i32(height)
 }
 
+fn parse_row(content: [u8], line_number: Int) -> List<Cell> {
+  claim succeeds == every word in content.word_list() { terrain_format.is_cell(word) }
+  claim if succeeds { terrain_format.spells_row(content.word_list(), result) }
+
+  var row = List<Cell>()
+  for word in content.words() {
+    invariant row.size <= content.word_list().size
+      and _rest.remaining() == content.word_list()[row.size..]
+    invariant every x, cell in row {
+      terrain_format.is_cell(content.word_list()[x])
+        and terrain_format.spells(content.word_list()[x], cell)
+    }
+
+    row.push(
+      parse_cell(word) else fail ParseError.bad_height(line: line_number, value: row.size + 1)
+    )
+  }
+
+  row
+}
+
 // Blank lines are skipped, and so are comments, which are lines that begin with #.
 pub fn parse(source: [u8]) -> Terrain {
+  claim succeeds == terrain_format.is_well_formed(source)
+  claim if succeeds {
+    terrain_format.spells_rows(terrain_format.lines_of(source), result.rows)
+  }
+
+  spec lines = terrain_format.lines_of(source)
   var rows = List<List<Cell>>(), width: Size = 0, line_number = 0
   for line in (source.strip_prefix("\u{feff}") else source).split('\n') {
+    invariant 0 <= line_number <= lines.size and _rest.remaining() == lines[line_number..]
+    invariant every row in rows { row.size == width }
+    invariant terrain_format.spells_rows(lines[..line_number], rows)
+    invariant every done in lines[..line_number] { terrain_format.is_good_line(done, width) }
+    invariant rows.size > 0
+      or every done in lines[..line_number] { not terrain_format.is_row(done) }
+
     line_number += 1
     content = line.trim()
 
@@ -57,13 +95,7 @@ pub fn parse(source: [u8]) -> Terrain {
 
     if content.is_empty() or content.starts_with("#") { continue }
 
-    var row = List<Cell>()
-    for word in content.words() {
-      row.push(
-        parse_cell(word) else fail ParseError.bad_height(line: line_number, value: row.size + 1)
-      )
-    }
-
+    row = parse_row(content, line_number)
     if rows.is_empty() { width = row.size }
     if row.size != width {
       fail ParseError.uneven_row(line: line_number, found: row.size, expected: width)

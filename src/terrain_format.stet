@@ -1,0 +1,45 @@
+// What a terrain file may hold and what it means, for claims.
+import ./terrain { Cell }
+
+pub spec fn lines_of(source: [u8]) -> [List<u8>] {
+  (source.strip_prefix("\u{feff}") else source).parts('\n')
+}
+
+// The line is neither blank nor a comment.
+pub spec fn is_row(line: [u8]) -> Bool { line.trim().size > 0 and line.trim()[0] != '#' }
+
+pub spec fn words_of(line: [u8]) -> [List<u8>] { line.trim().word_list() }
+
+pub spec fn is_cell(word: [u8]) -> Bool {
+  word == "?".bytes or (parsed_int(word) is some(n) and -1_000_000_000 <= n <= 1_000_000_000)
+}
+
+// No carriage return or form feed is inside the line, and if it's a row, it has `width` cells.
+pub spec fn is_good_line(line: [u8], width: Int) -> Bool {
+  not line.trim().has('\r')
+    and not line.trim().has(12)
+    and if is_row(line) {
+      words_of(line).size == width and every word in words_of(line) { is_cell(word) }
+    }
+}
+
+pub spec fn is_well_formed(source: [u8]) -> Bool {
+  any first in lines_of(source) {
+    is_row(first) and every line in lines_of(source) { is_good_line(line, words_of(first).size) }
+  }
+}
+
+// No number stands for unknown ground, and ? stands for nothing else.
+pub spec fn spells(word: [u8], cell: Cell) -> Bool {
+  if cell == terrain.unknown { word == "?".bytes } else { parsed_int(word) == Int(cell) }
+}
+
+pub spec fn spells_row(words: [List<u8>], row: [Cell]) -> Bool {
+  words.size == row.size and every x, cell in row { spells(words[x], cell) }
+}
+
+// The rows are the file's, all of them and in order.
+pub spec fn spells_rows(lines: [List<u8>], rows: [List<Cell>]) -> Bool {
+  written = lines.filter(line => is_row(line))
+  written.size == rows.size and every y, row in rows { spells_row(words_of(written[y]), row) }
+}
