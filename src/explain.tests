@@ -56,8 +56,8 @@ test "figures are rounded against the lander" {
     == "-0.3334"
 }
 
-test "any plane's figures can be shown" (plane: Plane, cell: BellyCell, limits: Limits) {
-  expect checks_text(plane, [cell], limits, Site { x: 0, y: 0 }).lines().size == 2
+test "any plane's figures can be shown" (stance: Stance, limits: Limits) {
+  expect stance_text(stance, limits, Site { x: 0, y: 0 }).lines().size == 3
 }
 
 // Also checks, without the model, that the lines below the verdict give the same reasons as it

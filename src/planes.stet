@@ -25,6 +25,12 @@ pub fn Plane.scaled_gap(self, x: Reach, y: Reach, ground: Height) -> Int {
   @per_x * x + @per_y * y + @base - @scale * ground
 }
 
+pub fn Plane.touches(self, foot: Foot) -> Bool {
+  claim result == resting.touches(@exact(), foot)
+
+  @scaled_gap(foot.at.x, foot.at.y, foot.ground) == 0
+}
+
 // Compares the plane's steepest slope with the limit. Both sides are squared to avoid a root.
 pub fn Plane.is_too_steep(self, limit: Slope, cell_size: CellSize) -> Bool {
   claim result == resting.tilts_past(@exact(), limit, cell_size)
@@ -113,4 +119,23 @@ pub fn resting_planes(feet: [Foot; 4]) -> [Plane?; 4] {
     resting_plane(a, b, d, c),
     resting_plane(a, b, c, d),
   ]
+}
+
+// Like `resting_planes`, but a plane that all four feet touch is given only once.
+pub fn distinct_resting_planes(feet: [Foot; 4]) -> [Plane?; 4] {
+  claim are_all_that_rest(result, feet)
+  claim resting.all_in_line(feet[0].at, feet[1].at, feet[2].at, feet[3].at)
+    or any found in result { found is not none }
+
+  planes = resting_planes(feet)
+  plane = planes[0] else planes[1] else planes[2] else planes[3] else return planes
+  if not feet.all(foot => plane.touches(foot)) { return planes }
+
+  prove every other: AnyPlane {
+    if resting.rests(other, feet) { resting.is_same(other, plane.exact()) }
+  } by {
+    four_feet_leave_one_plane(other, plane.exact(), feet)
+  }
+
+  [plane, none, none, none]
 }

@@ -29,6 +29,17 @@ proof fn three_feet_fix_a_plane(p: AnyPlane, q: AnyPlane, a: Foot, b: Foot, c: F
   )
 }
 
+proof fn four_feet_leave_one_plane(p: AnyPlane, q: AnyPlane, feet: [Foot; 4]) {
+  require resting.rests(p, feet), q.d > 0, every foot in feet { resting.touches(q, foot) }
+  claim resting.is_same(p, q)
+
+  [a, b, c, d] = feet
+  if resting.stands_on(p, b, c, d) { three_feet_fix_a_plane(p, q, b, c, d) }
+  if resting.stands_on(p, a, c, d) { three_feet_fix_a_plane(p, q, a, c, d) }
+  if resting.stands_on(p, a, b, d) { three_feet_fix_a_plane(p, q, a, b, d) }
+  if resting.stands_on(p, a, b, c) { three_feet_fix_a_plane(p, q, a, b, c) }
+}
+
 proof fn same_sign(m: Int, n: Int, m_factor: Int, n_factor: Int) {
   require m_factor > 0, n_factor > 0, m * m_factor == n * n_factor
   claim (m > 0) == (n > 0)

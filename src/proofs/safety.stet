@@ -1,12 +1,12 @@
 part of safety
 
-spec fn some_plane_tilts(stances: [Plane?; 4], limits: Limits) -> Bool {
+pub spec fn some_plane_tilts(stances: [Plane?; 4], limits: Limits) -> Bool {
   any found in stances {
     found is some(plane) and resting.tilts_past(plane.exact(), limits.max_tilt, limits.cell_size)
   }
 }
 
-spec fn scrapes(
+pub spec fn scrapes(
   ground: Terrain,
   site: Site,
   belly: [Strip],
@@ -18,7 +18,7 @@ spec fn scrapes(
   }
 }
 
-spec fn some_plane_scrapes(
+pub spec fn some_plane_scrapes(
   ground: Terrain,
   site: Site,
   belly: [Strip],
@@ -30,7 +30,7 @@ spec fn some_plane_scrapes(
   }
 }
 
-proof fn these_planes_settle_tilt(
+pub proof fn these_planes_settle_tilt(
   ground: Terrain,
   site: Site,
   heading: Heading,
@@ -101,7 +101,7 @@ proof fn same_planes_agree_on_belly(
   }
 }
 
-proof fn these_planes_settle_clearance(
+pub proof fn these_planes_settle_clearance(
   ground: Terrain,
   site: Site,
   heading: Heading,
