@@ -6,23 +6,27 @@ import ./safety { SafetyMap }
 
 part proofs/best_site
 
-// A cell, which may be off the map.
-pub data Point { x: Int, y: Int }
+// A cell on the map, or just off it. The range is only that of a list's size, so it limits no map.
+pub data Point { x: Coordinate, y: Coordinate }
+pub type Coordinate = Int where -1 <= it <= 1 << 56
 
-pub data Best { site: Point, nearest_unsafe: Point, squared_distance: Int }
+pub data Best { site: Point, nearest_unsafe: Point, squared_distance: i128 }
 
-// The squared distance from (x, y) to a cell, for claims.
-pub spec fn span(x: Int, y: Int, cell: Point) -> Int {
-  (cell.x - x) * (cell.x - x) + (cell.y - y) * (cell.y - y)
-}
+// Any cell at all, for claims.
+pub spec data AnyCell { x: Int, y: Int }
+
+// The squared distance from (x, y) to (u, v), for claims.
+pub spec fn gap(x: Int, y: Int, u: Int, v: Int) -> Int { (u - x) * (u - x) + (v - y) * (v - y) }
+
+pub spec fn span(x: Int, y: Int, cell: Point) -> Int { gap(x, y, cell.x, cell.y) }
 
 pub spec fn is_unsafe(map: SafetyMap, x: Int, y: Int) -> Bool {
   y < 0 or y >= map.rows.size or x < 0 or x >= map.rows[y].size or map.rows[y][x] is not :safe
 }
 
 pub spec fn is_nearest_unsafe(map: SafetyMap, x: Int, y: Int, cell: Point) -> Bool {
-  is_unsafe(map, cell.x, cell.y) and every other: Point {
-    if is_unsafe(map, other.x, other.y) { span(x, y, cell) <= span(x, y, other) }
+  is_unsafe(map, cell.x, cell.y) and every other: AnyCell {
+    if is_unsafe(map, other.x, other.y) { span(x, y, cell) <= gap(x, y, other.x, other.y) }
   }
 }
 
@@ -30,29 +34,30 @@ pub spec fn has_unsafe_within(map: SafetyMap, x: Int, y: Int, limit: Int) -> Boo
   any cell: Point { is_unsafe(map, cell.x, cell.y) and span(x, y, cell) <= limit }
 }
 
-fn squared_distance(a: Point, b: Point) -> Int {
+fn squared_distance(a: Point, b: Point) -> i128 {
   claim result == span(a.x, a.y, b)
 
-  (a.x - b.x) * (a.x - b.x) + (a.y - b.y) * (a.y - b.y)
+  (across, down) = (a.x - b.x, a.y - b.y)
+  i128(across) * across + i128(down) * down
 }
 
 // The rows of two unsafe cells in one column, with only safe cells between them.
-data Opening { above: Int, below: Int }
+data Opening { above: Coordinate, below: Coordinate }
 
 // Returns the column's opening around row y, given the one around the row before.
-fn next_opening(map: SafetyMap, x: Int, y: Int, previous: Opening) -> Opening {
+fn next_opening(map: SafetyMap, x: Size, y: Size, previous: Opening) -> Opening {
   proved require is_opening(map, x, y - 1, previous)
   claim is_opening(map, x, y, result)
 
   if y <= previous.below { return previous }
 
-  var below = y
+  var below: Size = y
   while map.is_safe(x, below) { below += 1 }
 
   Opening { above: previous.below, below }
 }
 
-fn Opening.nearest_end(self, y: Int) -> Int {
+fn Opening.nearest_end(self, y: Size) -> Coordinate {
   if y - @above <= @below - y { @above } else { @below }
 }
 
@@ -76,9 +81,9 @@ fn nearest_offer(offers: [Point], site: Point, first: Int, last: Int) -> Int {
 // offer never moves left as the site moves right, so the middle site's choice splits the search.
 fn choose_offers(
   offers: [Point],
-  y: Int,
-  start: Int,
-  end: Int,
+  y: Size,
+  start: Size,
+  end: Size,
   first: Int,
   last: Int,
   edit chosen: [Int],
@@ -96,6 +101,8 @@ fn choose_offers(
     if x < start or x >= end { chosen[x] == (old chosen)[x] }
   }
 
+  decreases (end - start).bit_width()
+
   if start >= end { return }
 
   middle = (start + end) / 2
@@ -107,7 +114,7 @@ fn choose_offers(
 }
 
 // Returns the nearest unsafe cell to each site of row y.
-fn nearest_unsafe_cells(map: SafetyMap, openings: [Opening], y: Int) -> List<Point> {
+fn nearest_unsafe_cells(map: SafetyMap, openings: [Opening], y: Size) -> List<Point> {
   proved require are_openings(map, y, openings)
   claim result.size == map.width
   claim every x, cell in result { is_nearest_unsafe(map, x, y, cell) }
@@ -160,6 +167,7 @@ pub fn find(map: SafetyMap) -> Best? {
 
       site = Point { x, y }
       distance = squared_distance(site, nearest_unsafe)
+      proof no_gap_means_same_cell(x, y, nearest_unsafe)
       if distance > (best?.squared_distance else 0) {
         best = Best { site, nearest_unsafe, squared_distance: distance }
       }

@@ -10,7 +10,7 @@ fn map_of(width: Size, height: Size, unsafe_cells: [(Int, Int)]) -> SafetyMap {
   SafetyMap { width, rows }
 }
 
-fn best_of(width: Size, height: Size, unsafe_cells: [(Int, Int)]) -> (Int, Int, Int)? {
+fn best_of(width: Size, height: Size, unsafe_cells: [(Int, Int)]) -> (Int, Int, i128)? {
   best = try find(map_of(width, height, unsafe_cells))
   (best.site.x, best.site.y, best.squared_distance)
 }

@@ -2,7 +2,7 @@
 import json
 import ./geometry { CellSize, Offset }
 import ./lander { Lander, Limits }
-import ./planes { Plane }
+import ./planes { Base, Plane }
 import ./safety { Site }
 import ./terrain { Terrain }
 import ./working { BellyCell, Stance, Working }
@@ -10,7 +10,7 @@ import ./working { BellyCell, Stance, Working }
 // Writes a count of ten-thousandths as a decimal.
 fn four_places(count: i128) -> Text {
   sign = if count < 0 { "-" } else { "" }
-  "{sign}{count.abs() / 10_000}.{Int(count.abs() % 10_000).zero_pad(4)}"
+  "{sign}{(count / 10_000).abs()}.{Int((count % 10_000).abs()).zero_pad(4)}"
 }
 
 // Rise over run, rounded up.
@@ -26,7 +26,7 @@ fn clearance_text(plane: Plane, cell: BellyCell, limits: Limits) -> Text {
   four_places((i128(scaled) * 10_000).floor_div(plane.scale))
 }
 
-fn term_text(value: Int) -> Text {
+fn term_text(value: Base) -> Text {
   if value < 0 { "- {-value}" } else { "+ {value}" }
 }
 

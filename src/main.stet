@@ -1,4 +1,6 @@
 // The command: reads the two files, and prints the answer.
+must not panic
+
 import cli
 import io
 import system

@@ -123,7 +123,7 @@ pub fn strips_under(corners: [Offset]) -> List<Strip> {
   edges = edges_of(corners)
   if crosses_itself(edges) { fail Flaw.crosses_itself }
   proof fan_is_area(edges, start, start)
-  if edges.sum(edge => edge.side(start)) == 0 { fail Flaw.has_no_area }
+  if edges.sum(edge => i128(edge.side(start))) == 0 { fail Flaw.has_no_area }
 
   var low = start, high = start
   for index, corner in corners {

@@ -14,10 +14,10 @@ fn map_text(rows: [List<Verdict>]) -> Text {
 
 // Gives each symbol, how many cells have it, and its meaning.
 fn legend(rows: [List<Verdict>]) -> Text {
-  width = "{rows.sum(row => row.size)}".size
+  width = "{rows.sum(row => i128(row.size))}".size
   var text = ""
   for verdict in Verdict.all {
-    count = "{rows.sum(row => row.count(other => other == verdict))}"
+    count = "{rows.sum(row => i128(row.count(other => other == verdict)))}"
     text.add("{Char(verdict.symbol)} {count.pad_start(width)} {verdict.meaning}\n")
   }
 

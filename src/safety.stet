@@ -77,6 +77,7 @@ fn is_strip_too_close(
   plane: Plane,
   allowance: Allowance,
 ) -> Bool {
+  proved require hazards.is_strip_known(ground, site.x, site.y, strip)
   claim result == hazards.has_rock(ground, site.x, site.y, strip, plane.exact(), allowance)
 
   for x in strip.first..strip.last + 1 {
@@ -103,6 +104,7 @@ fn can_scrape(
   stances: [Plane?; 4],
   allowance: Allowance,
 ) -> Bool {
+  proved require every strip in belly { hazards.is_strip_known(ground, site.x, site.y, strip) }
   claim result == some_plane_scrapes(ground, site, belly, stances, allowance)
 
   stances.any(

@@ -47,3 +47,27 @@ code=0
 "$PROGRAM" ramp stricter.json --site 1000,1000 > out || code=$?
 [ "$code" = 1 ]
 expect_line 'site 1000,1000: too much tilt'
+
+# A lopsided stance of the greatest reach, with its feet on the highest and lowest ground. Cells one
+# unit wide make the tilt as steep as it can be. The figures were worked out in exact fractions.
+awk 'BEGIN {
+  feet["-1000,-997"] = 1000000000; feet["991,-1000"] = -1000000000
+  feet["1000,983"] = 999999999; feet["-977,1000"] = -999999993
+  for (y = -1000; y <= 1000; y++) {
+    for (x = -1000; x <= 1000; x++) printf "%d ", ((x "," y) in feet) ? feet[x "," y] : 0
+    print ""
+  }
+}' > rough
+cat > lopsided.json <<END
+{"cell_size": 1, "max_tilt": {"rise": 1000000, "run": 1000000},
+ "belly_height": 1000000000, "min_clearance": 0, "belly": $corners,
+ "headings": [{"name": "0", "feet": [[-1000, -997], [991, -1000], [1000, 983], [-977, 1000]]}]}
+END
+code=0
+"$PROGRAM" rough lopsided.json --site 1000,1000 > out || code=$?
+[ "$code" = 1 ]
+expect_line 'site 1000,1000: too much tilt and too little clearance'
+expect_line '    tilt 1425528.1864, at most 1000000/1000000: FAILS'
+expect_line '    clearance -23067214.0521 over 0,2000, at least 0: FAILS'
+expect_line '    tilt 1425629.2881, at most 1000000/1000000: FAILS'
+expect_line '    clearance -9026944.0604 over 2000,0, at least 0: FAILS'

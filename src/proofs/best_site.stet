@@ -52,11 +52,11 @@ proof fn an_offer_is_as_near(
   x: Int,
   y: Int,
   winner: Int,
-  other: Point,
+  other: AnyCell,
 ) {
   require are_openings(map, y, openings), are_offers(openings, offers, y), 0 <= x < map.width
   require beats(offers, x, y, winner, 0, offers.size), is_unsafe(map, other.x, other.y)
-  claim span(x, y, offers[winner]) <= span(x, y, other)
+  claim span(x, y, offers[winner]) <= gap(x, y, other.x, other.y)
 
   spec offer = offers[min(max(other.x + 1, 0), offers.size - 1)]
   squares_grow(offer.x - x, other.x - x)
@@ -75,11 +75,17 @@ proof fn best_offer_is_nearest(
   require beats(offers, x, y, winner, 0, offers.size)
   claim is_nearest_unsafe(map, x, y, offers[winner])
 
-  prove every other: Point {
-    if is_unsafe(map, other.x, other.y) { span(x, y, offers[winner]) <= span(x, y, other) }
+  prove every other: AnyCell {
+    if is_unsafe(map, other.x, other.y) {
+      span(x, y, offers[winner]) <= gap(x, y, other.x, other.y)
+    }
   } by {
     an_offer_is_as_near(map, openings, offers, x, y, winner, other)
   }
+}
+
+proof fn no_gap_means_same_cell(x: Int, y: Int, cell: Point) {
+  claim if span(x, y, cell) <= 0 { cell.x == x and cell.y == y }
 }
 
 spec fn is_no_better(map: SafetyMap, found: Best?, x: Int, y: Int) -> Bool {
