@@ -24,9 +24,15 @@ pub spec fn is_unsafe(map: SafetyMap, x: Int, y: Int) -> Bool {
   y < 0 or y >= map.rows.size or x < 0 or x >= map.rows[y].size or map.rows[y][x] is not :safe
 }
 
+// The cell is nearer to (x, y) than (u, v) is. A tie goes to the left, and then to the highest.
+pub spec fn is_preferred(x: Int, y: Int, cell: Point, u: Int, v: Int) -> Bool {
+  span(x, y, cell) < gap(x, y, u, v)
+    or (span(x, y, cell) == gap(x, y, u, v) and (cell.x < u or (cell.x == u and cell.y <= v)))
+}
+
 pub spec fn is_nearest_unsafe(map: SafetyMap, x: Int, y: Int, cell: Point) -> Bool {
   is_unsafe(map, cell.x, cell.y) and every other: AnyCell {
-    if is_unsafe(map, other.x, other.y) { span(x, y, cell) <= gap(x, y, other.x, other.y) }
+    if is_unsafe(map, other.x, other.y) { is_preferred(x, y, cell, other.x, other.y) }
   }
 }
 
@@ -61,17 +67,19 @@ fn Opening.nearest_end(self, y: Size) -> Coordinate {
   if y - @above <= @below - y { @above } else { @below }
 }
 
-// Returns the index of the offer, from `first` to `last`, that's nearest to the site.
+// Returns the index of the first offer, from `first` to `last`, that's nearest to the site.
 fn nearest_offer(offers: [Point], site: Point, first: Int, last: Int) -> Int {
   proved require 0 <= first <= last < offers.size
   claim first <= result <= last
   claim beats(offers, site.x, site.y, result, first, last + 1)
 
-  var nearest = first
+  var nearest = first, least = squared_distance(site, offers[first])
   for index in first + 1..last + 1 {
-    if squared_distance(site, offers[index]) < squared_distance(site, offers[nearest]) {
-      nearest = index
-    }
+    invariant first <= nearest < index and least == span(site.x, site.y, offers[nearest])
+    invariant beats(offers, site.x, site.y, nearest, first, index)
+
+    distance = squared_distance(site, offers[index])
+    if distance < least { (nearest, least) = (index, distance) }
   }
 
   nearest
@@ -143,6 +151,17 @@ pub spec fn is_measured(map: SafetyMap, best: Best) -> Bool {
     and best.squared_distance == span(best.site.x, best.site.y, best.nearest_unsafe)
 }
 
+// Every site before this one in reading order is nearer to an unsafe cell.
+pub spec fn wins_ties(map: SafetyMap, best: Best) -> Bool {
+  every y in 0..map.rows.size {
+    every x in 0..map.width {
+      if y < best.site.y or (y == best.site.y and x < best.site.x) {
+        has_unsafe_within(map, x, y, best.squared_distance - 1)
+      }
+    }
+  }
+}
+
 // Returns none if no site is safe. A tie goes to the highest row, and then to the leftmost site.
 pub fn find(map: SafetyMap) -> Best? {
   claim if result is some(best) { is_measured(map, best) }
@@ -158,17 +177,26 @@ pub fn find(map: SafetyMap) -> Best? {
     }
   }
 
+  claim if result is some(best) { wins_ties(map, best) }
+
   var best: Best? = none
   var openings = List.filled(map.width, Opening { above: -1, below: -1 })
   for y in 0..map.rows.size {
     openings = List.filled_by(map.width, x => next_opening(map, x, y, openings[x]))
     for x, nearest_unsafe in nearest_unsafe_cells(map, openings, y) {
       invariant is_best_before(map, best, x, y)
+      invariant if best is some(found) { wins_ties(map, found) }
 
       site = Point { x, y }
       distance = squared_distance(site, nearest_unsafe)
       proof no_gap_means_same_cell(x, y, nearest_unsafe)
       if distance > (best?.squared_distance else 0) {
+        proof farther_site_wins_ties(map, best, Best {
+          site,
+          nearest_unsafe,
+          squared_distance: distance,
+        })
+
         best = Best { site, nearest_unsafe, squared_distance: distance }
       }
     }

@@ -15,10 +15,12 @@ spec fn is_by_column(offers: [Point]) -> Bool {
   every index, offer in offers { offer.x == index - 1 }
 }
 
-// No offer in from..to is nearer to (x, y) than the winner.
+// No offer in from..to is nearer to (x, y) than the winner, or as near and before it.
 spec fn beats(offers: [Point], x: Int, y: Int, winner: Int, from: Int, to: Int) -> Bool {
   0 <= winner < offers.size and every index in 0..offers.size {
-    if from <= index < to { span(x, y, offers[winner]) <= span(x, y, offers[index]) }
+    if from <= index < to {
+      span(x, y, offers[winner]) + Int(index < winner) <= span(x, y, offers[index])
+    }
   }
 }
 
@@ -31,6 +33,7 @@ proof fn still_beats_left(offers: [Point], y: Int, winner: Int, x: Int, later_x:
 proof fn squares_grow(near: Int, far: Int) {
   require near.abs() <= far.abs()
   claim near * near <= far * far
+  claim if near.abs() < far.abs() { near * near < far * far }
 }
 
 spec fn are_offers(openings: [Opening], offers: [Point], y: Int) -> Bool {
@@ -56,7 +59,7 @@ proof fn an_offer_is_as_near(
 ) {
   require are_openings(map, y, openings), are_offers(openings, offers, y), 0 <= x < map.width
   require beats(offers, x, y, winner, 0, offers.size), is_unsafe(map, other.x, other.y)
-  claim span(x, y, offers[winner]) <= gap(x, y, other.x, other.y)
+  claim is_preferred(x, y, offers[winner], other.x, other.y)
 
   spec offer = offers[min(max(other.x + 1, 0), offers.size - 1)]
   squares_grow(offer.x - x, other.x - x)
@@ -76,9 +79,7 @@ proof fn best_offer_is_nearest(
   claim is_nearest_unsafe(map, x, y, offers[winner])
 
   prove every other: AnyCell {
-    if is_unsafe(map, other.x, other.y) {
-      span(x, y, offers[winner]) <= gap(x, y, other.x, other.y)
-    }
+    if is_unsafe(map, other.x, other.y) { is_preferred(x, y, offers[winner], other.x, other.y) }
   } by {
     an_offer_is_as_near(map, openings, offers, x, y, winner, other)
   }
@@ -104,4 +105,18 @@ spec fn is_best_before(map: SafetyMap, found: Best?, end_x: Int, end_y: Int) -> 
         if y < end_y or (y == end_y and x < end_x) { is_no_better(map, found, x, y) }
       }
     }
+}
+
+proof fn farther_site_wins_ties(map: SafetyMap, found: Best?, next: Best) {
+  require is_best_before(map, found, next.site.x, next.site.y)
+  require next.squared_distance > (found?.squared_distance else 0)
+  claim wins_ties(map, next)
+
+  prove every y in 0..map.rows.size {
+    every x in 0..map.width {
+      if is_no_better(map, found, x, y) { has_unsafe_within(map, x, y, next.squared_distance - 1) }
+    }
+  } by {
+    prove span(x, y, Point { x, y }) == 0
+  }
 }
