@@ -76,7 +76,6 @@ fn nearest_offer(offers: [Point], site: Point, first: Int, last: Int) -> Int {
   var nearest = first, least = squared_distance(site, offers[first])
   for index in first + 1..last + 1 {
     invariant first <= nearest < index and least == span(site.x, site.y, offers[nearest])
-    invariant beats(offers, site.x, site.y, nearest, first, index)
 
     distance = squared_distance(site, offers[index])
     if distance < least { (nearest, least) = (index, distance) }

@@ -38,7 +38,6 @@ fn Edge.has(self, point: Offset) -> Bool {
 fn Edge.separates(self, other: Edge) -> Bool {
   claim result == straddles(other, self)
 
-  proof opposite_signs(@side(other.from), @side(other.to))
   @side(other.from) * @side(other.to) < 0
 }
 
@@ -148,13 +147,10 @@ fn scan(edges: [Edge], low: Offset, high: Offset) -> List<Strip> {
 
   var strips = List<Strip>()
   for y in low.y..high.y + 1 {
-    invariant is_scanned(strips, edges, low, high, low.x, y)
-
     in_row = edges.filter(edge => is_between(y, edge.from.y, edge.to.y))
     for x in low.x..high.x + 1 {
       invariant is_scanned(strips, edges, low, high, x, y)
 
-      prove is_found(in_row, x, y) == is_found(edges, x, y)
       if covers(in_row, Offset { x, y }) { add_cell(edit strips, x, y) }
     }
   }

@@ -171,8 +171,6 @@ pub proof fn safe_site_does_no_harm(
       >= plane.d * (ground.rows[site.y + cell.y][site.x + cell.x] + craft.limits.min_clearance)
   claim not resting.tilts_past(plane, craft.limits.max_tilt, craft.limits.cell_size)
 
-  prove coverage.is_under(coverage.edges(corners), cell.x, cell.y)
-
   belly_clears_cell(ground, site, heading, craft.limits, plane, cell)
 }
 

@@ -52,13 +52,6 @@ fn parse_row(content: [u8], line_number: Int) -> List<Cell> {
 
   var row = List<Cell>()
   for word in content.words() {
-    invariant row.size <= content.word_list().size
-      and _rest.remaining() == content.word_list()[row.size..]
-    invariant every x, cell in row {
-      terrain_format.is_cell(content.word_list()[x])
-        and terrain_format.spells(content.word_list()[x], cell)
-    }
-
     row.push(
       parse_cell(word) else fail ParseError.bad_height(line: line_number, value: row.size + 1)
     )
@@ -78,11 +71,8 @@ pub fn parse(source: [u8]) -> Terrain {
   var rows = List<List<Cell>>(), width: Size = 0, line_number = 0
   for line in (source.strip_prefix("\u{feff}") else source).split('\n') {
     invariant 0 <= line_number <= lines.size and _rest.remaining() == lines[line_number..]
-    invariant every row in rows { row.size == width }
     invariant terrain_format.spells_rows(lines[..line_number], rows)
     invariant every done in lines[..line_number] { terrain_format.is_good_line(done, width) }
-    invariant rows.size > 0
-      or every done in lines[..line_number] { not terrain_format.is_row(done) }
 
     line_number += 1
     content = line.trim()

@@ -32,18 +32,9 @@ fn belly_cells(ground: Terrain, site: Site, belly: [Strip]) -> List<BellyCell> {
 
   var cells = List<BellyCell>()
   for index, strip in belly {
-    invariant every cell in cells { is_belly_cell(cell, ground, site, belly) }
     invariant every done in belly[..index] { has_cells(cells, done, done.last + 1) }
-    invariant every done in belly[..index] { hazards.is_strip_known(ground, site.x, site.y, done) }
 
     for x in strip.first..strip.last + 1 {
-      invariant every cell in cells { is_belly_cell(cell, ground, site, belly) }
-      invariant every done in belly[..index] { has_cells(cells, done, done.last + 1) }
-      invariant has_cells(cells, strip, x)
-      invariant every dx in strip.first..x {
-        hazards.is_known(ground, site.x + dx, site.y + strip.y)
-      }
-
       at = Offset { x, y: strip.y }
       height = ground.height_at(site.x + at.x, site.y + at.y) else fail UnknownCell { at }
       cells.push(BellyCell { at, ground: height })
@@ -84,8 +75,6 @@ fn stances_on(
 
   var stances = List<Stance>()
   for index in 0..4 {
-    invariant are_stances_of(stances, found[..index], belly, limits)
-
     if found[index] is some(plane) { stances.push(stance_on(plane, feet[index], belly, limits)) }
   }
 

@@ -111,12 +111,4 @@ proof fn farther_site_wins_ties(map: SafetyMap, found: Best?, next: Best) {
   require is_best_before(map, found, next.site.x, next.site.y)
   require next.squared_distance > (found?.squared_distance else 0)
   claim wins_ties(map, next)
-
-  prove every y in 0..map.rows.size {
-    every x in 0..map.width {
-      if is_no_better(map, found, x, y) { has_unsafe_within(map, x, y, next.squared_distance - 1) }
-    }
-  } by {
-    prove span(x, y, Point { x, y }) == 0
-  }
 }

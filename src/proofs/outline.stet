@@ -51,10 +51,6 @@ proof fn touching_is_near(edge: Edge, spot: Spot, x: Int, y: Int) {
   claim is_near(edge, x, y)
 
   leans_like_center(edge, spot, x, y)
-  compares_like_center(edge.from.x, x, spot.x, spot.d)
-  compares_like_center(edge.to.x, x, spot.x, spot.d)
-  compares_like_center(edge.from.y, y, spot.y, spot.d)
-  compares_like_center(edge.to.y, y, spot.y, spot.d)
 }
 
 // Where the edge's line meets the diagonal of a cell that runs across it.
@@ -76,17 +72,9 @@ spec fn along(edge: Edge, share: Int, d: Int) -> Spot {
   }
 }
 
-proof fn share_is_within(a: Int, b: Int, share: Int, d: Int) {
-  require 0 <= share <= d
-  claim coverage.is_within(a * d + share * (b - a), a * d, b * d)
-}
-
 proof fn along_is_on(edge: Edge, share: Int, d: Int) {
   require 0 <= share <= d, d > 0
   claim coverage.is_on(edge, along(edge, share, d))
-
-  share_is_within(edge.from.x, edge.to.x, share, d)
-  share_is_within(edge.from.y, edge.to.y, share, d)
 }
 
 proof fn near_is_touching(edge: Edge, x: Int, y: Int) {
@@ -225,12 +213,7 @@ proof fn found_is_under(edges: [Edge], start: Offset, x: Int, y: Int) {
     covered_is_found(edges, start, spot, x, y)
   }
 
-  if edges.first_where(edge => is_near(edge, x, y)) is some(edge) {
-    near_is_touching(edge, x, y)
-    prove coverage.is_covered(edges, contact(edge, x, y))
-  } else if is_found(edges, x, y) {
-    prove coverage.is_in_cell(center(x, y), x, y) and coverage.is_covered(edges, center(x, y))
-  }
+  if edges.first_where(edge => is_near(edge, x, y)) is some(edge) { near_is_touching(edge, x, y) }
 }
 
 spec fn is_boxed(edges: [Edge], low: Offset, high: Offset) -> Bool {
@@ -248,10 +231,6 @@ proof fn ray_from_outside(edge: Edge, x: Int, y: Int) {
   }
 
   claim if x > edge.from.x and x > edge.to.x { not coverage.is_crossed(edge, center(x, y)) }
-
-  if edge.from.y != edge.to.y and coverage.is_within(y, edge.from.y, edge.to.y) {
-    beside_an_edge(edge, center(x, y))
-  }
 }
 
 // A ray from outside the outline's box leaves the outline as often as it enters.
@@ -321,8 +300,5 @@ proof fn box_holds_all(
     }
   }
 
-  if edges.first() is some(edge) {
-    prove is_near(edge, edge.from.x, edge.from.y)
-    prove coverage.has_cell(strips, edge.from.x, edge.from.y)
-  }
+  if edges.first() is some(edge) { prove is_near(edge, edge.from.x, edge.from.y) }
 }

@@ -10,10 +10,6 @@ spec fn straddles(other: Edge, edge: Edge) -> Bool {
     or (side_of(edge, other.from) > 0 and side_of(edge, other.to) < 0)
 }
 
-proof fn opposite_signs(m: Int, n: Int) {
-  claim (m * n < 0) == ((m < 0 and n > 0) or (m > 0 and n < 0))
-}
-
 spec fn is_meeting(a: Edge, b: Edge) -> Bool {
   (straddles(a, b) and straddles(b, a))
     or holds(a, b.from)
@@ -35,6 +31,7 @@ proof fn crossing_is_shared(a: Edge, b: Edge) {
   prove side_of(b, a.from) - side_of(b, a.to) == side_of(a, b.to) - side_of(a, b.from)
   prove crossing(a, b) == crossing(b, a)
 
+  // The one point is part of the way along each edge.
   along_is_on(a, side_of(b, a.from).abs(), crossing(a, b).d)
   along_is_on(b, side_of(a, b.from).abs(), crossing(b, a).d)
 }
@@ -63,12 +60,10 @@ proof fn reaches_line(edge: Edge, line: Edge, spot: Spot) {
     or is_at(spot, edge.to)
     or (side_of(line, edge.from) == 0 and side_of(line, edge.to) == 0)
 
+  // The spot's lean, which is 0, is a weighted average of these two.
   spec near = side_of(line, edge.from)
   spec far = side_of(line, edge.to)
   if edge.from.x != edge.to.x {
-    prove near * (edge.to.x * spot.d - spot.x) + far * (spot.x - edge.from.x * spot.d)
-      == (edge.to.x - edge.from.x) * coverage.lean(line, spot)
-        - (line.to.x - line.from.x) * coverage.lean(edge, spot)
     weighted_signs(near, far, edge.to.x * spot.d - spot.x, spot.x - edge.from.x * spot.d)
     if spot.x == edge.from.x * spot.d {
       cancel_factor(edge.to.x - edge.from.x, spot.y, edge.from.y * spot.d)
@@ -78,16 +73,8 @@ proof fn reaches_line(edge: Edge, line: Edge, spot: Spot) {
       cancel_factor(edge.to.x - edge.from.x, spot.y, edge.to.y * spot.d)
     }
   } else {
-    prove near * (edge.to.y * spot.d - spot.y) + far * (spot.y - edge.from.y * spot.d)
-      == (edge.to.y - edge.from.y) * coverage.lean(line, spot)
-        - (line.to.y - line.from.y) * coverage.lean(edge, spot)
     weighted_signs(near, far, edge.to.y * spot.d - spot.y, spot.y - edge.from.y * spot.d)
   }
-}
-
-proof fn scaling_keeps_within(n: Int, a: Int, b: Int, d: Int) {
-  require d > 0
-  claim coverage.is_within(n * d, a * d, b * d) == coverage.is_within(n, a, b)
 }
 
 proof fn holds_where_spot_is(edge: Edge, spot: Spot, point: Offset) {
@@ -95,8 +82,6 @@ proof fn holds_where_spot_is(edge: Edge, spot: Spot, point: Offset) {
   claim holds(edge, point)
 
   cancel_factor(spot.d, side_of(edge, point), 0)
-  scaling_keeps_within(point.x, edge.from.x, edge.to.x, spot.d)
-  scaling_keeps_within(point.y, edge.from.y, edge.to.y, spot.d)
 }
 
 // On an edge's line, one coordinate that changes says whether a point is between the ends.
@@ -114,10 +99,6 @@ proof fn one_coordinate_settles(edge: Edge, point: Offset) {
 proof fn ranges_overlap(value: Int, d: Int, a: Int, b: Int, p: Int, q: Int) {
   require d > 0, coverage.is_within(value, a * d, b * d), coverage.is_within(value, p * d, q * d)
   claim coverage.is_within(p, a, b) or coverage.is_within(q, a, b) or coverage.is_within(a, p, q)
-
-  scaling_keeps_within(p, a, b, d)
-  scaling_keeps_within(q, a, b, d)
-  scaling_keeps_within(a, p, q, d)
 }
 
 // If one edge lies along the other's line, the other lies along its line, and runs the same way.
@@ -159,6 +140,7 @@ proof fn straddles_or_holds(a: Edge, b: Edge, spot: Spot) {
   if is_at(spot, b.from) {
     holds_where_spot_is(a, spot, b.from)
   } else if is_at(spot, b.to) {
+    // The same goes for the other end.
     holds_where_spot_is(a, spot, b.to)
   } else if not straddles(b, a) {
     overlap_holds_an_end(a, b, spot)
@@ -172,6 +154,7 @@ proof fn meeting_is_sharing(a: Edge, b: Edge) {
   prove every spot: Spot {
     if coverage.is_on(a, spot) and coverage.is_on(b, spot) { is_meeting(a, b) }
   } by {
+    // Unless one edge holds an end of the other, each has to straddle the other.
     straddles_or_holds(a, b, spot)
     straddles_or_holds(b, a, spot)
   }

@@ -11,6 +11,7 @@ proof fn zero_at_three_points(u: Int, v: Int, w: Int, p: Offset, q: Offset, r: O
   require u * p.x + v * p.y + w == 0, u * q.x + v * q.y + w == 0, u * r.x + v * r.y + w == 0
   claim u == 0 and v == 0 and w == 0
 
+  // Cramer's rule gives each of u and v, times the triangle's area, as 0.
   cancel(u, turn(p, q, r))
   cancel(v, turn(p, q, r))
 }
@@ -34,6 +35,8 @@ proof fn four_feet_leave_one_plane(p: AnyPlane, q: AnyPlane, feet: [Foot; 4]) {
   claim resting.is_same(p, q)
 
   [a, b, c, d] = feet
+
+  // Whichever three feet p stands on, q stands on them too.
   if resting.stands_on(p, b, c, d) { three_feet_fix_a_plane(p, q, b, c, d) }
   if resting.stands_on(p, a, c, d) { three_feet_fix_a_plane(p, q, a, c, d) }
   if resting.stands_on(p, a, b, d) { three_feet_fix_a_plane(p, q, a, b, d) }

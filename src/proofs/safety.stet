@@ -150,17 +150,4 @@ proof fn belly_clears_cell(
       ground.rows[site.y + cell.y][site.x + cell.x],
       limits.belly_height - limits.min_clearance,
     )
-
-  if heading.belly.first_where(strip => strip.y == cell.y and strip.first <= cell.x <= strip.last)
-      is some(strip) {
-    prove hazards.is_strip_known(ground, site.x, site.y, strip)
-    prove not hazards.has_rock(
-      ground,
-      site.x,
-      site.y,
-      strip,
-      plane,
-      limits.belly_height - limits.min_clearance,
-    )
-  }
 }
