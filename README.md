@@ -95,23 +95,44 @@ way. The grid can be any size. A million sites, with 12 headings and 700 cells u
 4 to 8 seconds on four cores.
 
 ## What's proved, and what's tested
-Proved, for any grid and lander as they stand after reading:
-- A site's verdict is `?` exactly when, at some heading, the ground under a foot or one of the belly's
-  cells is unknown or off the map.
-- Otherwise it names tilt exactly when some resting plane at some heading is steeper than the limit,
-  and clearance exactly when one leaves too little room over one of the belly's cells. If neither, it's
-  safe. This speaks of every plane that can rest on the feet, not just the ones that the code finds.
-- Four feet that aren't all in a line always have a resting plane, and a lander that was accepted has
-  such feet and at least one heading. So no site passes for want of something to check.
-- The best site is safe, its nearest unsafe cell and distance are true, and no site is farther from
-  its own nearest unsafe cell. There is no best site only when none is safe.
+Proved, for every input:
+- **The terrain** is accepted exactly when it's well formed. The grid then has every row and height as
+  written, and is unknown just where the file has `?`.
+- **The lander** is accepted exactly when its JSON can be read, it has a heading, each heading has an
+  outline and four different feet that aren't all in a line, and no outline crosses or touches itself
+  or lacks area. It then has the file's limits, headings and feet. This starts from what Stet's JSON
+  library returns.
+- **The belly's cells** are exactly those in which some point of the square is on or inside the
+  heading's outline. Inside means that a ray from the point crosses the outline an odd number of times.
+- **A site's verdict** is `?` exactly when, at some heading, the ground under a foot or one of the
+  belly's cells is unknown or off the map. Otherwise it names tilt exactly when some resting plane at
+  some heading is steeper than the limit, and clearance exactly when one leaves too little room over
+  the center of one of the belly's cells. If neither, it's safe. This speaks of every plane that can
+  rest on the feet, not just the ones that the code finds.
+- **No site passes for want of something to check.** A lander has a heading, each heading has a cell
+  under its belly, and its feet always have a resting plane on known ground.
+- **The best site** is safe, its nearest unsafe cell and distance are true, and no site is farther
+  from its own nearest unsafe cell. Both kinds of tie are broken as described above. There is no best
+  site only when none is safe.
+- **`--site`'s working** at a heading reports unknown ground exactly when there is some. Otherwise each
+  of its planes is a way to rest, and one fails on tilt, or on clearance, exactly when the lander can
+  fail that way at that heading. So it gives the verdict's reasons, though `?` at one heading outranks
+  a failure at another. This stops before the working is turned into text.
+- **Nothing overflows or panics,** anywhere in the program. It can still run out of memory, and its
+  running time isn't proved.
 
 Only tested:
-- Reading the two files, and finding which cells lie under an outline.
-- Printing the map, the legend and `--site`'s working, the exit codes, and how ties are broken.
-- That nothing overflows. Any sum that might is checked at run time, and stops the program rather than
-  give a wrong answer.
+- The command line, passing the files and results from one step to the next, and the exit codes.
+- Printing the map, the legend, the best site and the working. That includes the working's formulas
+  and rounded figures, and which foot or cell each line names.
+- Reading JSON, and the place and wording of each refusal.
 
-The tests also compare the printed map, the belly's cells and the best site with slow, independent
-models on random cases. The claims' definitions are in src/resting.stet, src/hazards.stet and
-src/best_site.stet. [NOTES.md](NOTES.md) has the questions that the spec leaves open.
+The tests compare the whole printed report and the whole of `--site`'s working with slow, independent
+models on random cases, the latter also with numbers at the ends of their ranges. Another model checks
+which outlines are refused and which cells are under them, out to the greatest reach. Sample files are
+damaged by one byte in every possible way, and each copy has to be refused or read as it stands.
+Damage that leaves a well-formed file, such as a changed digit, can't be noticed.
+
+The claims' definitions are in src/terrain_format.stet, src/lander.stet, src/coverage.stet,
+src/resting.stet, src/hazards.stet, src/safety.stet and src/best_site.stet. [NOTES.md](NOTES.md) has
+the questions that the spec leaves open.
