@@ -73,12 +73,11 @@ fn nearest_offer(offers: [Point], site: Point, first: Int, last: Int) -> Int {
   claim first <= result <= last
   claim beats(offers, site.x, site.y, result, first, last + 1)
 
-  var nearest = first, least = squared_distance(site, offers[first])
+  var nearest = first
   for index in first + 1..last + 1 {
-    invariant first <= nearest < index and least == span(site.x, site.y, offers[nearest])
-
-    distance = squared_distance(site, offers[index])
-    if distance < least { (nearest, least) = (index, distance) }
+    if squared_distance(site, offers[index]) < squared_distance(site, offers[nearest]) {
+      nearest = index
+    }
   }
 
   nearest
