@@ -50,6 +50,18 @@ test "a row that begins with a spreadsheet's #N/A isn't skipped as a comment" {
   expect reading_of("#N/A\t#N/A\r\n1\t2\r\n") == :mistake(1)
 }
 
+// The word is drawn without regard to what a comment is. Only # alone may take a row away.
+test "whatever word stands for a height, no row is lost" (rest: List<u8>, x: u8, y: u8) {
+  tail = rest.filter(byte => not byte.is_space())
+  var cells = List.filled(3, List.filled(3, copy "0".bytes))
+  for first in 33..127 {
+    if first == '#' and tail.is_empty() { continue }
+    cells[y % 3][x % 3] = concat([[u8(first)], tail])
+    terrain = parse(cells.map(row => row.join(" ")).join("\n")) catch _ { continue }
+    expect terrain.width == 3 and terrain.rows.size == 3
+  }
+}
+
 test "every height reads back" (columns: List<(Height?, Height?)>) {
   if columns.is_empty() { return }
   top = columns.map(column => word_for(column.0)).join(" ")
@@ -105,7 +117,8 @@ fn model_reading(source: [u8]) -> Reading {
   var rows = List<List<Int?>>()
   for index, whole in source.split_where(byte => byte == '\n') {
     line = whole.trim()
-    if line.is_empty() or (line[0] == '#' and not line.any(byte => byte is '\r' | 12)) { continue }
+    is_comment = line.split_where(byte => byte is ' ' | '\t').first() == "#".bytes
+    if line.is_empty() or (is_comment and not line.any(byte => byte is '\r' | 12)) { continue }
     row = model_row(line) else return :mistake(index + 1)
     if rows.any(other => other.size != row.size) { return :mistake(index + 1) }
     rows.push(row)

@@ -5,8 +5,13 @@ pub spec fn lines_of(source: [u8]) -> [List<u8>] {
   (source.strip_prefix("\u{feff}") else source).parts('\n')
 }
 
-// The line is neither blank nor a comment.
-pub spec fn is_row(line: [u8]) -> Bool { line.trim().size > 0 and line.trim()[0] != '#' }
+// The line's first word is # alone.
+pub spec fn is_comment(line: [u8]) -> Bool {
+  text = line.trim()
+  text.size > 0 and text[0] == '#' and (text.size == 1 or text[1] is ' ' | '\t')
+}
+
+pub spec fn is_row(line: [u8]) -> Bool { line.trim().size > 0 and not is_comment(line) }
 
 pub spec fn words_of(line: [u8]) -> [List<u8>] { line.trim().word_list() }
 
