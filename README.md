@@ -72,8 +72,9 @@ if output was lost.
 
 ## The input
 **The terrain** has a line for each row, with heights separated by spaces, and `?` for unknown. A
-no-data number such as -9999 is read as a real height, so change it to `?` first. Blank lines and
-lines that begin with `#` are skipped. Name `-` to read the terrain from standard input.
+no-data number such as -9999 is read as a real height, so change it to `?` first. Blank lines are
+skipped, and so are comments, whose first word is `#` alone. A line that begins like `#N/A` is refused.
+Name `-` to read the terrain from standard input.
 
 **The lander** is JSON, as in [examples/lander.json](examples/lander.json). Lengths are in the same
 unit as the heights. An offset is `[x, y]` in cells from the lander's center, with y down the map.

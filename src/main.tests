@@ -131,6 +131,9 @@ test "bad input prints no map, and names the file and the place" with scenarios 
     expect run_command("- lander", input: "1 2 3\r4 5 6\r") == refused(
       "-: line 1: has a carriage return or a form feed inside it; end each line with LF or CR LF"
     )
+    expect run_command("- lander", input: "1 2\n#N/A 4\n") == refused(
+      "-: line 2: begins with neither a height nor a comment; write ? for unknown ground, or a space after a comment's #"
+    )
     expect run_command("lander lander") == refused(
       "lander: line 1, value 1: expected ? or a whole number from -1000000000 to 1000000000"
     )

@@ -20,6 +20,7 @@ pub fn Terrain.height_at(self, x: Int, y: Int) -> Height? {
 pub type ParseError =
   | no_rows
   | stray_line_break(line: Int)
+  | stray_hash(line: Int)
   | bad_height(line: Int, value: Int)
   | uneven_row(line: Int, found: Int, expected: Int)
 
@@ -28,6 +29,7 @@ pub ParseError is Shown {
     match self {
       :no_rows => "there are no heights"
       :stray_line_break(line) => "line {line}: has a carriage return or a form feed inside it; end each line with LF or CR LF"
+      :stray_hash(line) => "line {line}: begins with neither a height nor a comment; write ? for unknown ground, or a space after a comment's #"
       :bad_height(line, value) => "line {line}, value {value}: expected ? or a whole number from {-max_height} to {max_height}"
       :uneven_row(line, found, expected) =>
         "line {line}: this row's length is {found}, but the first row's is {expected}"
@@ -52,15 +54,23 @@ fn parse_row(content: [u8], line_number: Int) -> List<Cell> {
 
   var row = List<Cell>()
   for word in content.words() {
-    row.push(
-      parse_cell(word) else fail ParseError.bad_height(line: line_number, value: row.size + 1)
-    )
+    cell = parse_cell(word) else {
+      if content.starts_with("#") { fail ParseError.stray_hash(line: line_number) }
+      fail ParseError.bad_height(line: line_number, value: row.size + 1)
+    }
+
+    row.push(cell)
   }
 
   row
 }
 
-// Blank lines are skipped, and so are comments, which are lines that begin with #.
+// The # has to stand alone, since a row from a spreadsheet may begin with a value such as #N/A.
+fn is_comment(content: [u8]) -> Bool {
+  content.starts_with("#") and (content.size == 1 or content[1].is_space())
+}
+
+// Blank lines and comments are skipped.
 pub fn parse(source: [u8]) -> Terrain {
   claim succeeds == terrain_format.is_well_formed(source)
   claim if succeeds {
@@ -83,7 +93,7 @@ pub fn parse(source: [u8]) -> Terrain {
       fail ParseError.stray_line_break(line: line_number)
     }
 
-    if content.is_empty() or content.starts_with("#") { continue }
+    if content.is_empty() or is_comment(content) { continue }
 
     row = parse_row(content, line_number)
     if rows.is_empty() { width = row.size }

@@ -18,6 +18,8 @@ test "comments, blank lines, tabs, CR LF and a byte-order mark change nothing" {
   expect parse("\u{feff}# survey 4\r\n\r\n  1\t+2 \r\n # gap\n3 4") == parse("1 2\n3 4\n")
 }
 
+expect parse("#\n#\tnote\n1 2\n") == parse("1 2\n")
+
 test "anything but a whole number in range is refused, with its place" {
   word = each(
     "1.5",
@@ -82,7 +84,10 @@ fn reading_of(source: [u8]) -> Reading {
   terrain = parse(source) catch e {
     return match e {
       :no_rows => :nothing
-      :stray_line_break(line) | :bad_height(line, _) | :uneven_row(line, _, _) => :mistake(line)
+      :stray_line_break(line)
+        | :stray_hash(line)
+        | :bad_height(line, _)
+        | :uneven_row(line, _, _) => :mistake(line)
     }
   }
 
