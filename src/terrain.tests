@@ -47,6 +47,11 @@ test "a carriage return or a form feed doesn't join rows, or hide one in a comme
   expect parse("1 2\n# note{stray}3 4\n5 6\n") fails ParseError.stray_line_break(line: 2)
 }
 
+test "no other line break hides a row in a comment" {
+  stray = each("\u{b}", "\u{85}", "\u{2028}", "\u{2029}")
+  expect parse("1 2\n# note{stray}3 4\n5 6\n") fails ParseError.stray_line_break(line: 2)
+}
+
 test "a row that begins with a spreadsheet's #N/A isn't skipped as a comment" {
   expect reading_of("0 0 0\n#N/A 999 0\n0 0 0\n0 0 0\n") == :mistake(2)
   expect reading_of("#N/A\t#N/A\r\n1\t2\r\n") == :mistake(1)
