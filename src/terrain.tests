@@ -52,6 +52,16 @@ test "no other line break hides a row in a comment" {
   expect parse("1 2\n# note{stray}3 4\n5 6\n") fails ParseError.stray_line_break(line: 2)
 }
 
+test "a comment may hold any character but a line break" {
+  for code in 0..0x3000 {
+    character = Char.of(u32(code)) else panic("the surrogates come later")
+    if character == '\n' { continue }
+    is_break = code is 11..=13 | 0x85 | 0x2028 | 0x2029
+    expect reading_of("# a{character}b\n7\n")
+      == if is_break { :mistake(1) } else { :heights([[7]]) }
+  }
+}
+
 test "a row that begins with a spreadsheet's #N/A isn't skipped as a comment" {
   expect reading_of("0 0 0\n#N/A 999 0\n0 0 0\n0 0 0\n") == :mistake(2)
   expect reading_of("#N/A\t#N/A\r\n1\t2\r\n") == :mistake(1)
@@ -128,7 +138,7 @@ fn model_reading(source: [u8]) -> Reading {
   for index, whole in source.split_where(byte => byte == '\n') {
     line = whole.trim()
     is_comment = line.split_where(byte => byte is ' ' | '\t').first() == "#".bytes
-    if line.is_empty() or (is_comment and not line.any(byte => byte is '\r' | 12)) { continue }
+    if line.is_empty() or (is_comment and not line.any(byte => byte is 11..=13)) { continue }
     row = model_row(line) else return :mistake(index + 1)
     if rows.any(other => other.size != row.size) { return :mistake(index + 1) }
     rows.push(row)

@@ -19,10 +19,19 @@ pub spec fn is_cell(word: [u8]) -> Bool {
   word == "?".bytes or (parsed_int(word) is some(n) and -1_000_000_000 <= n <= 1_000_000_000)
 }
 
-// No carriage return or form feed is inside the line, and if it's a row, it has `width` cells.
+// Besides LF, these are all the characters after which Unicode says that a line has to end.
+pub spec fn has_line_break(text: [u8]) -> Bool {
+  text.has(11)
+    or text.has(12)
+    or text.has('\r')
+    or text.contains("\u{85}".bytes)
+    or text.contains("\u{2028}".bytes)
+    or text.contains("\u{2029}".bytes)
+}
+
+// No line break is inside the line, and if it's a row, it has `width` cells.
 pub spec fn is_good_line(line: [u8], width: Int) -> Bool {
-  not line.trim().has('\r')
-    and not line.trim().has(12)
+  not has_line_break(line.trim())
     and if is_row(line) {
       words_of(line).size == width and every word in words_of(line) { is_cell(word) }
     }
