@@ -34,8 +34,8 @@
   it crosses or touches itself or has no area, since corners out of order would cover too few cells.
 - An unknown or repeated field in the lander's file is refused, and so is an empty list of headings.
 - The top `belly` may be left out if every heading has its own.
-- A terrain's lines end in LF or CR LF. A carriage return or a form feed inside a line is refused,
-  even in a comment, since it could join two rows or hide one.
+- A terrain's lines end in LF or CR LF. Any other line break inside a line (CR, form feed, vertical
+  tab, U+0085, U+2028 or U+2029) is refused, even in a comment, since it could join two rows or hide one.
 - Every terrain row has to be as long as the first.
 - The cell under the lander's center matters only if a foot or the belly is over it.
 - Only the feet and the belly meet the ground. A foot is one cell, and the legs aren't checked.

@@ -129,7 +129,7 @@ test "bad input prints no map, and names the file and the place" with scenarios 
       == refused("-: line 2: this row's length is 1, but the first row's is 2")
     expect run_command("- lander", input: "# note\n") == refused("-: there are no heights")
     expect run_command("- lander", input: "1 2 3\r4 5 6\r") == refused(
-      "-: line 1: has a carriage return or a form feed inside it; end each line with LF or CR LF"
+      "-: line 1: has a carriage return or another line break inside it; end each line with LF or CR LF"
     )
     expect run_command("- lander", input: "1 2\n#N/A 4\n") == refused(
       "-: line 2: begins with neither a height nor a comment; write ? for unknown ground, or a space after a comment's #"

@@ -28,7 +28,7 @@ pub ParseError is Shown {
   fn text(self) -> LogLine {
     match self {
       :no_rows => "there are no heights"
-      :stray_line_break(line) => "line {line}: has a carriage return or a form feed inside it; end each line with LF or CR LF"
+      :stray_line_break(line) => "line {line}: has a carriage return or another line break inside it; end each line with LF or CR LF"
       :stray_hash(line) => "line {line}: begins with neither a height nor a comment; write ? for unknown ground, or a space after a comment's #"
       :bad_height(line, value) => "line {line}, value {value}: expected ? or a whole number from {-max_height} to {max_height}"
       :uneven_row(line, found, expected) =>
@@ -37,7 +37,16 @@ pub ParseError is Shown {
   }
 }
 
-const form_feed: u8 = 12
+// An editor may show these as new lines. Let through, they could join two rows into one, or hide a
+// row in a comment.
+fn has_line_break(content: [u8]) -> Bool {
+  claim result == terrain_format.has_line_break(content)
+
+  content.any(byte => byte is 11..=13)  // A vertical tab, a form feed or a carriage return.
+    or content.contains("\u{85}")
+    or content.contains("\u{2028}")
+    or content.contains("\u{2029}")
+}
 
 fn parse_cell(word: [u8]) -> Cell? {
   claim (result is not none) == terrain_format.is_cell(word)
@@ -86,13 +95,7 @@ pub fn parse(source: [u8]) -> Terrain {
 
     line_number += 1
     content = line.trim()
-
-    // An editor shows these as new lines. Read as spaces, they would join two rows into one, or
-    // hide a row in a comment.
-    if content.has('\r') or content.has(form_feed) {
-      fail ParseError.stray_line_break(line: line_number)
-    }
-
+    if has_line_break(content) { fail ParseError.stray_line_break(line: line_number) }
     if content.is_empty() or is_comment(content) { continue }
 
     row = parse_row(content, line_number)
