@@ -44,6 +44,19 @@ test "says where the ground is unknown" {
     """
 }
 
+test "a heading's name stays on its line, and can't steer the terminal" {
+  (written, shown) = each(
+    (`45° \"N\"\n\u001b`, `45° \"N\"\n\u001b`),
+    (`\u009b2J`, "\u{fffd}2J"),
+    (`\u202e09`, "\u{fffd}09"),
+    (`a\u2028b\u007f`, "a\u{fffd}b\u{fffd}"),
+  )
+
+  craft = lander.parse(two_headings.replace("square", written))
+  text = site_text(terrain.parse("0"), craft, Site { x: 0, y: 0 })
+  expect text.lines()[1] == "heading \"{shown}\""
+}
+
 test "figures are rounded against the lander" {
   expect tilt_text(Plane { per_x: 1, per_y: -1, base: 0, scale: 1 }, 1) == "1.4143"
   expect tilt_text(Plane { per_x: 3, per_y: 4, base: 0, scale: 2 }, 10) == "0.2500"
