@@ -43,3 +43,5 @@
   shows no planes for that heading. A site off the map is bad input.
 - `--site` gives each plane's clearance over the cell with the least room. A tie goes to the highest
   row, and then to the left. A plane that all four feet touch is shown once.
+- `--site` shows a heading's name as a JSON string, with U+FFFD for any control character or direction
+  mark that JSON doesn't escape.

@@ -1,5 +1,6 @@
 // Prints the working behind one site's verdict. The figures are for reading, and decide nothing.
 import json
+import printf
 import ./geometry { CellSize, Offset }
 import ./lander { Lander, Limits }
 import ./planes { Base, Plane }
@@ -71,7 +72,8 @@ pub fn site_text(ground: Terrain, craft: Lander, site: Site) -> Text {
   var text = "site {site}: {safety.judge(ground, craft, site).meaning}\n"
   for heading in craft.headings {
     found = working.at_heading(ground, site, heading, craft.limits)
-    text.add("heading {json.quote(heading.name)}\n{working_text(found, craft.limits, site)}")
+    name = printf.replace_control_chars(json.quote(heading.name))
+    text.add("heading {name}\n{working_text(found, craft.limits, site)}")
   }
 
   text
