@@ -67,6 +67,27 @@ test "a mistake is refused, with its place" {
   expect refusal(part, replacement) == message
 }
 
+// The claims take these ranges from the code's own types, so only this ties them to README.md.
+test "each number is accepted to both ends of its range, and no further" {
+  (part, pattern, low, high) = each(
+    (`"cell_size": 100`, `"cell_size": N`, 1, 1_000_000),
+    (`"rise": 1`, `"rise": N`, 0, 1_000_000),
+    (`"run": 5`, `"run": N`, 1, 1_000_000),
+    (`"belly_height": 50`, `"belly_height": N`, 0, 1_000_000_000),
+    (`"min_clearance": 20`, `"min_clearance": N`, 0, 1_000_000_000),
+    ("[3, 0]", "[N, 0]", -1000, 1000),
+    ("[3, 0]", "[3, N]", -1000, 1000),
+  )
+
+  for inside in [low, high] {
+    expect refusal(part, pattern.replace("N", "{inside}")) == "accepted"
+  }
+
+  for outside in [low - 1, high + 1] {
+    expect refusal(part, pattern.replace("N", "{outside}")).ends_with("must be {low} to {high}")
+  }
+}
+
 test "a misspelled belly doesn't fall back on the common one" {
   expect refusal(`"belly": [[-1`, `"bely": [[-1`).contains("Did you mean belly?")
 }

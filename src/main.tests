@@ -78,6 +78,15 @@ test "the map, its legend and the best site match a slow model's" (seed: u64) wi
   })
 }
 
+test "the last of 360 headings counts" with scenarios {
+  level = `{"name": "level", "feet": [[0, -1], [1, 0], [0, 1], [-1, 0]]}, `
+  with_tool(() => {
+    scenarios.write_file("lander", small_lander.replace(`[{`, "[" + level.repeat(359) + `{`))
+    expect run_command("- lander", input: "0 0 0\n0 0 0\n0 0 0\n").stdout.starts_with("???\n?.?\n")
+    expect run_command("- lander", input: "21 0 0\n0 0 0\n0 0 0\n").stdout.starts_with("???\n?T?\n")
+  })
+}
+
 test "exits with 1 if no site is safe" with scenarios {
   with_tool(() => {
     outcome = run_command("- lander", input: "0 0\n")
