@@ -1,20 +1,31 @@
 # Notes
 
 ## Open questions about the spec
-- **Should a terrain state its size, or end with a mark?** It does neither, so damage that leaves a
-  well-formed file is read as it stands. A file that's cut off after a row, or within a row's last
-  number (345 becomes 3), is a shorter map, and a comment that loses its newline takes in a row.
-  Requiring a last newline would catch the cut number, but refuse sound files that are accepted today.
 - **Does the belly turn with the heading?** The spec gives feet for each heading but one outline, and
   an outline can't be turned exactly in whole numbers. So it is never turned: every heading uses it
-  as written, unless that heading gives its own. A belly that isn't round needs one for each heading.
+  as written, unless that heading gives its own. A belly that isn't round needs one for each heading,
+  and nothing warns if it's left out: with a 7 by 3 belly and headings 0 and 90, a site is called safe
+  with a boulder under the turned belly. The alternative is to require an outline for every heading.
+- **Should a terrain state its size, or end with a mark?** It does neither, so damage that leaves a
+  well-formed file is read as it stands. A file that's cut off after a row, or within a row's last
+  number (345 becomes 3, which can make a site safe), is a shorter map. A row is lost, and its
+  neighbors joined, if it's left blank, begins with `#` alone, or follows a comment that lost its
+  newline. Tabs are only spacing, so a spreadsheet's empty cell isn't unknown ground, and a row of
+  them is blank. Requiring a last newline would catch the cut number, and a stated size the lost rows,
+  but each would refuse sound files that are accepted today.
+- **Do the team's grids have a no-data number?** Only `?` is unknown. A gap that's filled with -9999 is
+  read as level ground, and called safe. The alternative is an option that names the number.
 - **Which cells are under the belly?** Every cell whose square the outline covers or touches, even
   at one corner. A hazard map that counts only cell centers will call more sites safe than this does.
 - **Which way is clearance measured?** Straight up from the center of a cell, to a flat belly that is
   `belly_height` straight above the resting plane. That matches feet held at fixed map positions. A
-  rock that rises above the plane is never taller when measured square to the plane.
+  rock that rises above the plane is never taller when measured square to the plane. But a
+  cell is one point, and not a flat-topped block: on a slope of 1 in 10 with cells 100 wide, a block's
+  edge would have 5 less room than is reported.
 - **Does a plane count if the lander's weight wouldn't hold it there?** Yes. The spec gives no center
   of mass, so every plane on three feet that doesn't bury the fourth has to pass.
+- **Should more landers be refused as senseless?** A `min_clearance` above `belly_height` is accepted,
+  though it fails on level ground. Feet that are all to one side of the belly are accepted too.
 
 ## Rules that must always hold
 1. A site is never called safe if the lander could rest there, at any listed heading, tilted past the

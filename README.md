@@ -92,8 +92,8 @@ The outline is never turned for you, so a belly that isn't round needs one for e
 
 To keep the arithmetic within 128 bits, heights and the two belly lengths go up to a billion (heights
 may be as far below 0), `cell_size`, `rise` and `run` up to a million, and offsets up to 1,000 each
-way. The grid can be any size. A million sites, with 12 headings and 700 cells under the belly, take
-4 to 8 seconds on four cores.
+way. The grid can be any size. A million sites, with 12 headings and 700 cells under the belly, have
+taken from 4 to 20 seconds on four cores, depending on the machine and the ground.
 
 ## What's proved, and what's tested
 Proved, for every input:
@@ -126,7 +126,7 @@ Only tested:
 - The command line, passing the files and results from one step to the next, and the exit codes.
 - Printing the map, the legend, the best site and the working. That includes the working's formulas
   and rounded figures, and which foot or cell each line names.
-- Reading JSON, and the place and wording of each refusal.
+- Reading JSON, the ranges of the lander's numbers, and the place and wording of each refusal.
 
 The tests compare the whole printed report and the whole of `--site`'s working with slow, independent
 models on random cases, the latter also with numbers at the ends of their ranges. Another model checks
