@@ -87,6 +87,33 @@ test "the last of 360 headings counts" with scenarios {
   })
 }
 
+const long_belly = `"belly": [[-3, -1], [3, -1], [3, 1], [-3, 1]]`
+const at_0 = `{"name": "0", "feet": [[-4, -2], [4, -2], [4, 2], [-4, 2]]}`
+const at_90 = `{"name": "90", "feet": [[2, -4], [2, 4], [-2, 4], [-2, -4]]}`
+
+// The ground under this lander's belly may rise 40 above its feet.
+fn lander_file(belly_fields: Str, headings: [Str]) -> Text {
+  """
+    \{"cell_size": 100, "max_tilt": \{"rise": 1, "run": 5}, "belly_height": 50, "min_clearance": 10,
+    {belly_fields}, "headings": [{headings.join(", ")}]}
+    """
+}
+
+// From the middle of this field, the boulder is under the long belly only at heading 90.
+fn run_by_boulder(lander_text: Str, options: Str = "--site 4,4") -> CommandResult {
+  level = "0 0 0 0 0 0 0 0 0\n"
+  scenarios.write_file("lander", lander_text)
+  run_command("- lander {options}", input: level + "0 0 0 0 45 0 0 0 0\n" + level.repeat(7))
+}
+
+test "one outline doesn't silently stand for two headings" with scenarios {
+  with_tool(() => {
+    expect run_by_boulder(lander_file(long_belly, [at_0, at_90])) == refused(
+      `lander: "headings[1].belly": is needed, since an earlier heading relies on the top outline, which is never turned; give each heading its own outline, or set shared_belly to true if the top one covers the belly at every heading that has none`
+    )
+  })
+}
+
 test "exits with 1 if no site is safe" with scenarios {
   with_tool(() => {
     outcome = run_command("- lander", input: "0 0\n")
