@@ -38,6 +38,7 @@ data LanderFile is Json {
   belly_height: Length,
   min_clearance: Length,
   belly: List<Pair>?,
+  shared_belly: Bool = false,  // The author's word that `belly` suits every heading without one.
   headings: List<HeadingEntry>,
 }
 
@@ -73,8 +74,18 @@ spec fn is_sensible_heading(entry: HeadingEntry, common: List<Pair>?) -> Bool {
     and coverage.is_sound(corners_of(pairs))
 }
 
+// No outline stands for two headings, unless the file says that it may.
+spec fn shares_only_on_purpose(file: LanderFile) -> Bool {
+  every j, later in file.headings {
+    every i in 0..j {
+      if file.headings[i].belly is none and later.belly is none { file.shared_belly }
+    }
+  }
+}
+
 spec fn is_sensible(file: LanderFile) -> Bool {
   file.headings.size > 0
+    and shares_only_on_purpose(file)
     and (if file.belly is some(pairs) { coverage.is_sound(corners_of(pairs)) })
     and every entry in file.headings { is_sensible_heading(entry, file.belly) }
 }

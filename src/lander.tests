@@ -97,6 +97,29 @@ test "a lander with no headings is refused" {
   expect parse(limits + `"headings": []}`) fails Invalid { path: "headings", .. }
 }
 
+// Every heading has the same feet. Those marked true have an outline of their own.
+fn file_with(top_fields: Str, has_own: [Bool]) -> Text {
+  entries = has_own.map(is_own => {
+    belly = if is_own { `, "belly": [[0, 0], [2, 0], [0, 2]]` } else { "" }
+    `{"name": "h", "feet": [[-2, -1], [2, -1], [2, 1], [-2, 1]]` + belly + "}"
+  })
+
+  (top, _) = sample.cut_text(`"headings"`)
+  top + top_fields + `"headings": [` + entries.join(", ") + "]}"
+}
+
+test "without shared_belly, the second heading that relies on the top outline is refused" {
+  has_own = List.filled_by(each(1..=5), _ => each(false, true))
+  file = file_with(each("", `"shared_belly": false,`), has_own)
+  shared = parse(file_with(`"shared_belly": true,`, has_own))
+  relying = List.filled_by(has_own.size, index => index).filter(index => not has_own[index])
+  if relying.get(1) is some(second) {
+    expect parse(file) fails Invalid { path: "headings[{second}].belly", .. }
+  } else {
+    expect parse(file) == shared
+  }
+}
+
 // A file's whole numbers, and what's left without them, its spacing and its headings' names.
 data Skeleton { numbers: List<Int>, rest: List<u8> }
 
