@@ -1,11 +1,6 @@
 # Notes
 
 ## Open questions about the spec
-- **Does the belly turn with the heading?** The spec gives feet for each heading but one outline, and
-  an outline can't be turned exactly in whole numbers. So it is never turned: every heading uses it
-  as written, unless that heading gives its own. A belly that isn't round needs one for each heading,
-  and nothing warns if it's left out: with a 7 by 3 belly and headings 0 and 90, a site is called safe
-  with a boulder under the turned belly. The alternative is to require an outline for every heading.
 - **Should a terrain state its size, or end with a mark?** It does neither, so damage that leaves a
   well-formed file is read as it stands. A file that's cut off after a row, or within a row's last
   number (345 becomes 3, which can make a site safe), is a shorter map. A row is lost, and its
@@ -37,6 +32,7 @@
 5. Every reason on the map is true, so a site that passes every check is called safe.
 6. The best site is safe, and no site is farther from its nearest unsafe cell.
 7. A malformed or senseless input is refused with the place of the mistake, and never becomes a map.
+8. No outline stands for two headings unless the lander's file says that it may.
 
 ## Other rules
 - A heading is refused if two of its feet share a cell or all four are in a line. Three in a line are
@@ -45,6 +41,8 @@
   it crosses or touches itself or has no area, since corners out of order would cover too few cells.
 - An unknown or repeated field in the lander's file is refused, and so is an empty list of headings.
 - The top `belly` may be left out if every heading has its own.
+- A file that needs `shared_belly` and lacks it is refused at the second heading that relies on the top
+  outline, once it has no other mistake. `true` is allowed where it isn't needed, and never changes a map.
 - A terrain's lines end in LF or CR LF. Any other line break inside a line (CR, form feed, vertical
   tab, U+0085, U+2028 or U+2029) is refused, even in a comment, since it could join two rows or hide one.
 - Every terrain row has to be as long as the first.

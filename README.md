@@ -86,9 +86,12 @@ unit as the heights. An offset is `[x, y]` in cells from the lander's center, wi
 | `belly_height` | How far the flat belly is above the feet's plane, straight up |
 | `min_clearance` | The least room allowed between the belly and any cell under it |
 | `belly` | The outline's corners, as offsets in order. Any cell that it covers or touches is under it |
+| `shared_belly` | `true` says that `belly` covers the belly at every heading that has no outline of its own. It's `false` if left out |
 | `headings` | Each has a `name`, the offsets of its four `feet`, and perhaps its own `belly` |
 
-The outline is never turned for you, so a belly that isn't round needs one for each heading.
+The outline is never turned for you, so a belly that isn't round needs one for each heading. Only one
+heading may rely on the top outline, unless `shared_belly` is `true`. That is taken on trust: nothing
+checks that the outline covers the turned belly, and if it doesn't, an unsafe site can be called safe.
 
 To keep the arithmetic within 128 bits, heights and the two belly lengths go up to a billion (heights
 may be as far below 0), `cell_size`, `rise` and `run` up to a million, and offsets up to 1,000 each
@@ -100,9 +103,9 @@ Proved, for every input:
 - **The terrain** is accepted exactly when it's well formed. The grid then has every row and height as
   written, and is unknown just where the file has `?`.
 - **The lander** is accepted exactly when its JSON can be read, it has a heading, each heading has an
-  outline and four different feet that aren't all in a line, and no outline crosses or touches itself
-  or lacks area. It then has the file's limits, headings and feet. This starts from what Stet's JSON
-  library returns.
+  outline and four different feet that aren't all in a line, no outline crosses or touches itself or
+  lacks area, and no two headings rely on the top outline without `shared_belly`. It then has the file's
+  limits, headings and feet. This starts from what Stet's JSON library returns.
 - **The belly's cells** are exactly those in which some point of the square is on or inside the
   heading's outline. Inside means that a ray from the point crosses the outline an odd number of times.
 - **A site's verdict** is `?` exactly when, at some heading, the ground under a foot or one of the

@@ -4,7 +4,7 @@ import ./terrain
 
 const two_headings = """
   \{"cell_size": 100, "max_tilt": \{"rise": 1, "run": 10}, "belly_height": 50, "min_clearance": 20,
-  "belly": [[0, 0], [1, 0], [1, 1], [0, 1]],
+  "belly": [[0, 0], [1, 0], [1, 1], [0, 1]], "shared_belly": true,
   "headings": [
     \{"name": "square", "feet": [[-1, -1], [1, -1], [1, 1], [-1, 1]]},
     \{"name": "diamond", "feet": [[0, -1], [1, 0], [0, 1], [-1, 0]]}]}

@@ -164,6 +164,25 @@ fn parse_heading(entry: HeadingEntry, common_belly: List<Strip>?, path: Str) -> 
   Heading { name: entry.name, feet, belly }
 }
 
+// The top outline is never turned, so at a second heading it could miss a rock under the belly.
+fn check_sharing(file: LanderFile) {
+  claim succeeds == shares_only_on_purpose(file)
+
+  if file.shared_belly { return }
+  var is_taken = false
+  for index, entry in file.headings {
+    if entry.belly is not none { continue }
+    if is_taken {
+      fail Invalid {
+        path: "headings[{index}].belly",
+        reason: "is needed, since an earlier heading relies on the top outline, which is never turned; give each heading its own outline, or set shared_belly to true if the top one covers the belly at every heading that has none",
+      }
+    }
+
+    is_taken = true
+  }
+}
+
 pub fn parse(source: [u8]) -> Lander {
   claim if json.decode_strict<LanderFile>(source) returns file {
     succeeds == is_sensible(file) and if succeeds { is_lander_of(result, file) }
@@ -195,6 +214,8 @@ pub fn parse(source: [u8]) -> Lander {
 
     headings.push(parse_heading(entry, common_belly, "headings[{index}]"))
   }
+
+  check_sharing(file)
 
   limits = Limits {
     cell_size: file.cell_size,

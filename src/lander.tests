@@ -120,6 +120,24 @@ test "without shared_belly, the second heading that relies on the top outline is
   }
 }
 
+test "shared_belly is only true or false" {
+  file = file_with("\"shared_belly\": {each("null", "1", `"true"`)},", [false])
+  expect parse(file) fails Invalid { path: "shared_belly", .. }
+}
+
+test "a null outline relies on the top one" {
+  file = file_with("", [false, true]).replace("[[0, 0], [2, 0], [0, 2]]", "null")
+  expect parse(file) fails Invalid { path: "headings[1].belly", .. }
+}
+
+test "with no top outline, the first heading that lacks one is refused, shared or not" {
+  file = file_with(each("", `"shared_belly": true,`), [true, false, false])
+  expect parse(file.replace(`"belly": [[0, 0], [1, 0], [1, 1], [0, 1]],`, "")) fails Invalid {
+    path: "headings[1].belly",
+    reason: "is needed, here or at the top of the file",
+  }
+}
+
 // A file's whole numbers, and what's left without them, its spacing and its headings' names.
 data Skeleton { numbers: List<Int>, rest: List<u8> }
 

@@ -81,7 +81,8 @@ test "the map, its legend and the best site match a slow model's" (seed: u64) wi
 test "the last of 360 headings counts" with scenarios {
   level = `{"name": "level", "feet": [[0, -1], [1, 0], [0, 1], [-1, 0]]}, `
   with_tool(() => {
-    scenarios.write_file("lander", small_lander.replace(`[{`, "[" + level.repeat(359) + `{`))
+    headings = `"shared_belly": true, "headings": [` + level.repeat(359)
+    scenarios.write_file("lander", small_lander.replace(`"headings": [`, headings))
     expect run_command("- lander", input: "0 0 0\n0 0 0\n0 0 0\n").stdout.starts_with("???\n?.?\n")
     expect run_command("- lander", input: "21 0 0\n0 0 0\n0 0 0\n").stdout.starts_with("???\n?T?\n")
   })
@@ -90,6 +91,7 @@ test "the last of 360 headings counts" with scenarios {
 const long_belly = `"belly": [[-3, -1], [3, -1], [3, 1], [-3, 1]]`
 const at_0 = `{"name": "0", "feet": [[-4, -2], [4, -2], [4, 2], [-4, 2]]}`
 const at_90 = `{"name": "90", "feet": [[2, -4], [2, 4], [-2, 4], [-2, -4]]}`
+const turned_at_90 = at_90.replace("}", `, "belly": [[1, -3], [1, 3], [-1, 3], [-1, -3]]}`)
 
 // The ground under this lander's belly may rise 40 above its feet.
 fn lander_file(belly_fields: Str, headings: [Str]) -> Text {
@@ -111,6 +113,57 @@ test "one outline doesn't silently stand for two headings" with scenarios {
     expect run_by_boulder(lander_file(long_belly, [at_0, at_90])) == refused(
       `lander: "headings[1].belly": is needed, since an earlier heading relies on the top outline, which is never turned; give each heading its own outline, or set shared_belly to true if the top one covers the belly at every heading that has none`
     )
+  })
+}
+
+test "the refusal names the second heading that relies on the top outline" with scenarios {
+  headings = [turned_at_90, at_0, at_0.replace(`"0"`, `"180"`)]
+  with_tool(() => {
+    outcome = run_by_boulder(lander_file(long_belly + `, "shared_belly": false`, headings), "")
+    expect outcome.exit_code == 2 and outcome.stdout == ""
+    expect outcome.stderr.contains("headings[2].belly")
+  })
+}
+
+test "a heading's own outline finds the boulder, even with shared_belly" with scenarios {
+  expected = """
+    site 4,4: too little clearance
+    heading "0"
+      on all four feet: height = 0 dx + 0 dy + 0
+        tilt 0.0000, at most 1/5: passes
+        clearance 50.0000 over 1,3, at least 10: passes
+    heading "90"
+      on all four feet: height = 0 dx + 0 dy + 0
+        tilt 0.0000, at most 1/5: passes
+        clearance 5.0000 over 4,1, at least 10: FAILS
+
+    """
+
+  belly_fields = long_belly + each("", `, "shared_belly": true`)
+  with_tool(() => {
+    expect run_by_boulder(lander_file(belly_fields, [at_0, turned_at_90]))
+      == CommandResult { exit_code: 1, stdout: expected }
+  })
+}
+
+test "with shared_belly, one outline serves both headings" with scenarios {
+  expected = """
+    site 4,4: safe
+    heading "0"
+      on all four feet: height = 0 dx + 0 dy + 0
+        tilt 0.0000, at most 1/5: passes
+        clearance 50.0000 over 3,3, at least 10: passes
+    heading "90"
+      on all four feet: height = 0 dx + 0 dy + 0
+        tilt 0.0000, at most 1/5: passes
+        clearance 50.0000 over 3,3, at least 10: passes
+
+    """
+
+  belly_fields = `"belly": [[-1, -1], [1, -1], [1, 1], [-1, 1]], "shared_belly": true`
+  with_tool(() => {
+    expect run_by_boulder(lander_file(belly_fields, [at_0, at_90]))
+      == CommandResult { stdout: expected }
   })
 }
 

@@ -132,10 +132,12 @@ pub fn Case.lander_file(self) -> Text {
     headings.push("\{\"name\": \"h{index}\", \"feet\": {spots_json(stance.feet)}{belly}}")
   }
 
+  is_shared = @stances.count(stance => stance.own_outline is none) >= 2
   """
     \{"cell_size": {@cell_size}, "max_tilt": \{"rise": {@rise}, "run": {@run}},
     "belly_height": {@belly_height}, "min_clearance": {@min_clearance},
-    "belly": {spots_json(@common_outline)}, "headings": [{headings.join(", ")}]}
+    "belly": {spots_json(@common_outline)}, "shared_belly": {is_shared},
+    "headings": [{headings.join(", ")}]}
     """
 }
 

@@ -9,7 +9,7 @@ fn lander_with(headings: [Str]) -> Lander {
   entries = headings.map(feet => `{"name": "h", "feet": ` + feet + "}").join(", ")
   lander.parse("""
     \{"cell_size": 100, "max_tilt": \{"rise": 1, "run": 10}, "belly_height": 50, "min_clearance": 20,
-    "belly": [[-1, -1], [1, -1], [1, 1], [-1, 1]], "headings": [{entries}]}
+    "belly": [[-1, -1], [1, -1], [1, 1], [-1, 1]], "shared_belly": true, "headings": [{entries}]}
     """)
 }
 

@@ -15,7 +15,7 @@ awk 'BEGIN {
 }' > field
 cat > lander.json <<'END'
 {"cell_size": 100, "max_tilt": {"rise": 176, "run": 1000}, "belly_height": 500, "min_clearance": 200,
- "belly": [[-12, -12], [12, -12], [12, 12], [-12, 12]],
+ "belly": [[-12, -12], [12, -12], [12, 12], [-12, 12]], "shared_belly": true,
  "headings": [{"name": "0", "feet": [[0, -25], [25, 0], [0, 25], [-25, 0]]},
               {"name": "45", "feet": [[18, -18], [18, 18], [-18, 18], [-18, -18]]}]}
 END
