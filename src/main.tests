@@ -167,6 +167,39 @@ test "with shared_belly, one outline serves both headings" with scenarios {
   })
 }
 
+// The lander stands on the corners of its 3 by 3 belly.
+fn run_on_survey(survey: Str, options: Str) -> CommandResult {
+  square = "[[-1, -1], [1, -1], [1, 1], [-1, 1]]"
+  heading = `{"name": "0", "feet": ` + square + "}"
+  scenarios.write_file("lander", lander_file(`"belly": ` + square, [heading]))
+  run_command("- lander {options}", input: survey)
+}
+
+test "a gap in the survey isn't the best site" with scenarios {
+  expected = """
+    ?????????
+    ??????..?
+    ??????..?
+    ??????..?
+    ?????????
+
+    .  6 safe
+    T  0 too much tilt
+    C  0 too little clearance
+    B  0 too much tilt and too little clearance
+    ? 39 unknown ground under a foot or the belly
+
+    best site: 6,1
+    nearest unsafe cell: 5,1 (squared distance 1)
+
+    """
+
+  survey = "-9999 -9999 -9999 -9999 -9999 0 0 0 0\n".repeat(5)
+  with_tool(() => {
+    expect run_on_survey(survey, "--no-data -9999") == CommandResult { stdout: expected }
+  })
+}
+
 test "exits with 1 if no site is safe" with scenarios {
   with_tool(() => {
     outcome = run_command("- lander", input: "0 0\n")
