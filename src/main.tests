@@ -1,4 +1,5 @@
 // These tests run the real main on a simulated machine.
+import random
 import server/scenarios { CommandResult, run_command, start_command }
 import ./model
 
@@ -197,6 +198,43 @@ test "a gap in the survey isn't the best site" with scenarios {
   survey = "-9999 -9999 -9999 -9999 -9999 0 0 0 0\n".repeat(5)
   with_tool(() => {
     expect run_on_survey(survey, "--no-data -9999") == CommandResult { stdout: expected }
+  })
+}
+
+type Drawn = Int where -999_999_999_999_999_999 <= it <= 999_999_999_999_999_999
+
+// Writes a number with up to two leading zeros, and sometimes a plus sign.
+fn spelled(number: Int, edit rng: random.Rng) -> Text {
+  sign = if number < 0 { "-" } else { ["", "+"][rng.below(2)] }
+  "{sign}{"0".repeat(rng.below(3))}{number.abs()}"
+}
+
+// One no-data number is a height on the map, and each of the map's own gaps takes any of them.
+test "--no-data gives exactly the answer for ? in those cells" (seed: u64, others: List<Drawn>)
+    with scenarios {
+  sample = model.Case.new(seed)
+  var rng = random.new(seed), marked = "", by_hand = ""
+  heights = sample.terrain_file().words().filter_map(word => word.to_int())
+  numbers = [heights[rng.below(heights.size)]] + others.map(number => Int(number))
+  for line in sample.terrain_file().lines() {
+    for word in line.words() {
+      number = word.to_int() else numbers[rng.below(numbers.size)]
+      marked.add("{spelled(number, edit rng)} ")
+      by_hand.add(if numbers.has(number) { "? " } else { "{word} " })
+    }
+
+    marked.add("\n")
+    by_hand.add("\n")
+  }
+
+  options = numbers.map(number => " --no-data {number}").join("")
+  site = " --site {rng.below(sample.size().0)},{rng.below(sample.size().1)}"
+  with_tool(() => {
+    scenarios.write_file("lander", sample.lander_file())
+    for command in ["- lander", "- lander{site}"] {
+      expected = run_command(command, input: by_hand)
+      expect expected.stderr == "" and run_command(command + options, input: marked) == expected
+    }
   })
 }
 

@@ -48,22 +48,24 @@ fn has_line_break(content: [u8]) -> Bool {
     or content.contains("\u{2029}")
 }
 
-fn parse_cell(word: [u8]) -> Cell? {
-  claim (result is not none) == terrain_format.is_cell(word)
-  claim if result is some(cell) { terrain_format.spells(word, cell) }
+fn parse_cell(word: [u8], no_data: Set<Int>) -> Cell? {
+  claim (result is not none) == terrain_format.is_cell(word, no_data)
+  claim if result is some(cell) { terrain_format.spells(word, cell, no_data) }
 
   if word == "?".bytes { return unknown }
   height = try Height.of(try word.to_int())
   i32(height)
 }
 
-fn parse_row(content: [u8], line_number: Int) -> List<Cell> {
-  claim succeeds == every word in content.word_list() { terrain_format.is_cell(word) }
-  claim if succeeds { terrain_format.spells_row(content.word_list(), result) }
+fn parse_row(content: [u8], line_number: Int, no_data: Set<Int>) -> List<Cell> {
+  claim succeeds == every word in content.word_list() { terrain_format.is_cell(word, no_data) }
+  claim if succeeds {
+    terrain_format.spells_row(content.word_list(), result, no_data)
+  }
 
   var row = List<Cell>()
   for word in content.words() {
-    cell = parse_cell(word) else {
+    cell = parse_cell(word, no_data) else {
       if content.starts_with("#") { fail ParseError.stray_hash(line: line_number) }
       fail ParseError.bad_height(line: line_number, value: row.size + 1)
     }
@@ -80,25 +82,27 @@ fn is_comment(content: [u8]) -> Bool {
 }
 
 // Blank lines and comments are skipped.
-pub fn parse(source: [u8]) -> Terrain {
-  claim succeeds == terrain_format.is_well_formed(source)
+pub fn parse(source: [u8], no_data: Set<Int> = Set()) -> Terrain {
+  claim succeeds == terrain_format.is_well_formed(source, no_data)
   claim if succeeds {
-    terrain_format.spells_rows(terrain_format.lines_of(source), result.rows)
+    terrain_format.spells_rows(terrain_format.lines_of(source), result.rows, no_data)
   }
 
   spec lines = terrain_format.lines_of(source)
   var rows = List<List<Cell>>(), width: Size = 0, line_number = 0
   for line in (source.strip_prefix("\u{feff}") else source).split('\n') {
     invariant 0 <= line_number <= lines.size and _rest.remaining() == lines[line_number..]
-    invariant terrain_format.spells_rows(lines[..line_number], rows)
-    invariant every done in lines[..line_number] { terrain_format.is_good_line(done, width) }
+    invariant terrain_format.spells_rows(lines[..line_number], rows, no_data)
+    invariant every done in lines[..line_number] {
+      terrain_format.is_good_line(done, width, no_data)
+    }
 
     line_number += 1
     content = line.trim()
     if has_line_break(content) { fail ParseError.stray_line_break(line: line_number) }
     if content.is_empty() or is_comment(content) { continue }
 
-    row = parse_row(content, line_number)
+    row = parse_row(content, line_number, no_data)
     if rows.is_empty() { width = row.size }
     if row.size != width {
       fail ParseError.uneven_row(line: line_number, found: row.size, expected: width)
