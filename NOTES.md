@@ -8,8 +8,6 @@
   newline. Tabs are only spacing, so a spreadsheet's empty cell isn't unknown ground, and a row of
   them is blank. Requiring a last newline would catch the cut number, and a stated size the lost rows,
   but each would refuse sound files that are accepted today.
-- **Do the team's grids have a no-data number?** Only `?` is unknown. A gap that's filled with -9999 is
-  read as level ground, and called safe. The alternative is an option that names the number.
 - **Which cells are under the belly?** Every cell whose square the outline covers or touches, even
   at one corner. A hazard map that counts only cell centers will call more sites safe than this does.
 - **Which way is clearance measured?** Straight up from the center of a cell, to a flat belly that is
@@ -33,6 +31,7 @@
 6. The best site is safe, and no site is farther from its nearest unsafe cell.
 7. A malformed or senseless input is refused with the place of the mistake, and never becomes a map.
 8. No outline stands for two headings unless the lander's file says that it may.
+9. With `--no-data`, the answer is exactly the one for a terrain with `?` in those cells.
 
 ## Other rules
 - A heading is refused if two of its feet share a cell or all four are in a line. Three in a line are
@@ -45,6 +44,7 @@
   outline, once it has no other mistake. `true` is allowed where it isn't needed, and never changes a map.
 - A terrain's lines end in LF or CR LF. Any other line break inside a line (CR, form feed, vertical
   tab, U+0085, U+2028 or U+2029) is refused, even in a comment, since it could join two rows or hide one.
+- Leading zeros don't count toward `--no-data`'s 18 digits. A number that no cell has changes nothing.
 - Every terrain row has to be as long as the first.
 - The cell under the lander's center matters only if a foot or the belly is over it.
 - Only the feet and the belly meet the ground. A foot is one cell, and the legs aren't checked.

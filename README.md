@@ -71,10 +71,14 @@ The exit code is 0 if a site is safe (with `--site`, if that one is), 1 if not, 
 if output was lost.
 
 ## The input
-**The terrain** has a line for each row, with heights separated by spaces, and `?` for unknown. A
-no-data number such as -9999 is read as a real height, so change it to `?` first. Blank lines are
-skipped, and so are comments, whose first word is `#` alone. A line that begins like `#N/A` is refused.
-Name `-` to read the terrain from standard input.
+**The terrain** has a line for each row, with heights separated by spaces, and `?` for unknown. Blank
+lines are skipped, and so are comments, whose first word is `#` alone. A line that begins like `#N/A`
+is refused. Name `-` to read the terrain from standard input.
+
+If your grid marks its gaps with a number, name it, as in `--no-data -9999`. Every cell with that value
+is then unknown, just as if it were `?`, however it's spelled, so `-09999` matches too. The number is
+whole, with up to 18 digits and perhaps a sign, and may be outside the range of heights. Repeat the
+option for several numbers. Without it no number is special, and a gap full of -9999 is level ground.
 
 **The lander** is JSON, as in [examples/lander.json](examples/lander.json). Lengths are in the same
 unit as the heights. An offset is `[x, y]` in cells from the lander's center, with y down the map.
@@ -100,8 +104,9 @@ taken from 4 to 20 seconds on four cores, depending on the machine and the groun
 
 ## What's proved, and what's tested
 Proved, for every input:
-- **The terrain** is accepted exactly when it's well formed. The grid then has every row and height as
-  written, and is unknown just where the file has `?`.
+- **The terrain** is accepted exactly when it's well formed, with a no-data number allowed wherever `?`
+  is. The grid then has every row, is unknown just where the file has `?` or a no-data number, and has
+  every other height as written. Passing the numbers from `--no-data` to the reader is only tested.
 - **The lander** is accepted exactly when its JSON can be read, it has a heading, each heading has an
   outline and four different feet that aren't all in a line, no outline crosses or touches itself or
   lacks area, and no two headings rely on the top outline without `shared_belly`. It then has the file's

@@ -17,21 +17,24 @@ data Options {
   terrain: cli.FileOrDash,  // rows of whole-number heights, with ? for unknown
   lander: cli.File,         // the feet, belly and limits, in JSON
   site: safety.Site?,       // explain this site's verdict, in place of the map
+  no_data: List<NoData>,    // read this number in the terrain as ?
 }
 
+type NoData = Int where -999_999_999_999_999_999 <= it <= 999_999_999_999_999_999
+
 Options is cli.Cli {
-  terrain as "TERRAIN", lander as "LANDER", site as "--site X,Y"
+  terrain as "TERRAIN", lander as "LANDER", site as "--site X,Y", no_data as "--no-data N"
 }
 
 data BadInput { message: Text }
 data Answer { text: Text, is_safe: Bool }
 
-fn read_terrain(file: cli.FileOrDash) -> terrain.Terrain {
+fn read_terrain(file: cli.FileOrDash, no_data: Set<Int>) -> terrain.Terrain {
   source = io.reader_or_stdin(file.path()).read_all() catch e {
     fail BadInput { message: e.unquoted() }
   }
 
-  terrain.parse(source) catch e { fail BadInput { message: "{file.text()}: {e}" } }
+  terrain.parse(source, no_data) catch e { fail BadInput { message: "{file.text()}: {e}" } }
 }
 
 fn read_lander(file: cli.File) -> lander.Lander {
@@ -60,7 +63,7 @@ fn answer_for_site(ground: terrain.Terrain, craft: lander.Lander, site: safety.S
 
 fn run(options: Options) -> Answer {
   craft = read_lander(options.lander)
-  ground = read_terrain(options.terrain)
+  ground = read_terrain(options.terrain, Set.of(options.no_data.map(number => Int(number))))
   if options.site is some(site) {
     answer_for_site(ground, craft, site)
   } else {

@@ -201,8 +201,6 @@ test "a gap in the survey isn't the best site" with scenarios {
   })
 }
 
-type Drawn = Int where -999_999_999_999_999_999 <= it <= 999_999_999_999_999_999
-
 // Writes a number with up to two leading zeros, and sometimes a plus sign.
 fn spelled(number: Int, edit rng: random.Rng) -> Text {
   sign = if number < 0 { "-" } else { ["", "+"][rng.below(2)] }
@@ -210,7 +208,7 @@ fn spelled(number: Int, edit rng: random.Rng) -> Text {
 }
 
 // One no-data number is a height on the map, and each of the map's own gaps takes any of them.
-test "--no-data gives exactly the answer for ? in those cells" (seed: u64, others: List<Drawn>)
+test "--no-data gives exactly the answer for ? in those cells" (seed: u64, others: List<NoData>)
     with scenarios {
   sample = model.Case.new(seed)
   var rng = random.new(seed), marked = "", by_hand = ""
@@ -235,6 +233,67 @@ test "--no-data gives exactly the answer for ? in those cells" (seed: u64, other
       expected = run_command(command, input: by_hand)
       expect expected.stderr == "" and run_command(command + options, input: marked) == expected
     }
+  })
+}
+
+test "every --no-data counts, however the terrain spells it" with scenarios {
+  expected = """
+    site 1,1: unknown ground under a foot or the belly
+    heading "0"
+      unknown ground under the foot at 0,0
+      unknown ground under the foot at 2,2
+
+    """
+
+  options = "--no-data -9999 --site 1,1 --no-data -2147483648"
+  with_tool(() => {
+    expect run_on_survey("-2147483648 0 0\n0 0 0\n0 0 -09999\n", options)
+      == CommandResult { exit_code: 1, stdout: expected }
+  })
+}
+
+test "--no-data lets in no other number that's out of range" with scenarios {
+  with_tool(() => {
+    expect run_on_survey("0 0 0\n0 -2147483648 -2147483647\n0 0 0\n", "--no-data -2147483648")
+      == refused("-: line 2, value 3: expected ? or a whole number from -1000000000 to 1000000000")
+  })
+}
+
+test "without --no-data, no number is special" with scenarios {
+  row = "{each(-9999, -32768, 0, -1_000_000_000)} ".repeat(3) + "\n"
+  with_tool(() => {
+    expect run_on_survey(row.repeat(3), "").stdout.starts_with("???\n?.?\n")
+  })
+}
+
+test "--no-data takes up to 18 digits, with either sign" with scenarios {
+  number = each("", "+", "-") + "9".repeat(18)
+  with_tool(() => {
+    outcome = run_on_survey("0 0 0\n0 {number} 0\n0 0 0\n", "--no-data {number}")
+    expect outcome.exit_code == 1 and outcome.stdout.starts_with("???\n???\n")
+  })
+}
+
+test "a missing or malformed --no-data is refused by name" with scenarios {
+  value = each(
+    "",
+    "--site 1,1",
+    "-9999.5",
+    "1e3",
+    "1_000",
+    "0x10",
+    "1,2",
+    "-",
+    "+-5",
+    "1000000000000000000",
+    "-1000000000000000000",
+    "99999999999999999999",
+  )
+
+  with_tool(() => {
+    outcome = run_on_survey("0 0 0\n".repeat(3), "--no-data {value}".trim())
+    expect outcome.exit_code == 2 and outcome.stdout == ""
+    expect outcome.stderr.starts_with("footpad: --no-data ")
   })
 }
 

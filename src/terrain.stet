@@ -53,7 +53,9 @@ fn parse_cell(word: [u8], no_data: Set<Int>) -> Cell? {
   claim if result is some(cell) { terrain_format.spells(word, cell, no_data) }
 
   if word == "?".bytes { return unknown }
-  height = try Height.of(try word.to_int())
+  number = try word.to_int()
+  if no_data.has(number) { return unknown }
+  height = try Height.of(number)
   i32(height)
 }
 
@@ -81,7 +83,8 @@ fn is_comment(content: [u8]) -> Bool {
   content.starts_with("#") and (content.size == 1 or content[1].is_space())
 }
 
-// Blank lines and comments are skipped.
+// Blank lines and comments are skipped. A number in `no_data` is read as ?, even if it's outside
+// the range of heights.
 pub fn parse(source: [u8], no_data: Set<Int> = Set()) -> Terrain {
   claim succeeds == terrain_format.is_well_formed(source, no_data)
   claim if succeeds {

@@ -26,6 +26,11 @@ expect_line '?   97600 unknown ground under a foot or the belly'   # 1001 * 1001
 # On the diagonal, this is 272 from the unknown border and 192 * sqrt(2) from the rock's square.
 expect_line 'best site: 296,296'
 
+# As a no-data number, the last of 10,001, the rock is a gap. It's also under the feet at 8 sites.
+"$PROGRAM" field lander.json $(seq -f '--no-data -%g' 10000) --no-data 301 > out
+expect_line 'C       0 too little clearance'
+expect_line '?   98233 unknown ground under a foot or the belly'   # 97600 + 625 + 8
+
 # The widest lander, on a slope of exactly 1 in 1 from the lowest height to the highest.
 awk 'BEGIN {
   for (y = -1000; y <= 1000; y++) {
