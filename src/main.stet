@@ -72,6 +72,11 @@ fn run(options: Options) -> Answer {
 }
 
 fn main() -> u8 {
+  // Console can't report lost output, so it's never used, even by a library.
+  claim Console.print never called
+  claim Console.line never called
+  claim if result is not 2 | 3 { io.write_stdout returned _ }
+
   options = cli.read<Options>("footpad") catch e { return cli.report(e) }
   answer = run(options) catch e {
     return io.report(2, "footpad: {system.unquoted_line(e.message)}")

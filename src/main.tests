@@ -364,7 +364,7 @@ test "bad input prints no map, and names the file and the place" with scenarios 
 
 test "lost output exits with 3" with scenarios {
   with_tool(() => {
-    process = start_command("field lander")
+    process = start_command(each("field lander", "field lander --site 1,3", "--help", "-h"))
     process.close_output()
     expect process.wait_for_exit(1m) == 3
   })
