@@ -68,7 +68,7 @@ Each plane is exact, with dx and dy in cells from the site. The tilt that's show
 the clearance down, but neither figure decides anything.
 
 The exit code is 0 if a site is safe (with `--site`, if that one is), 1 if not, 2 for bad input and 3
-if output was lost.
+if output was lost, even the help.
 
 ## The input
 **The terrain** has a line for each row, with heights separated by spaces, and `?` for unknown. Blank

@@ -71,20 +71,29 @@ fn run(options: Options) -> Answer {
   }
 }
 
+// Returns `exit_code`, or 3 if the text couldn't all be written.
+fn print(text: Str, exit_code: u8) -> u8 {
+  io.write_stdout(text) catch e {
+    return io.report(3, "footpad: the output is incomplete: {e}")
+  }
+
+  exit_code
+}
+
 fn main() -> u8 {
   // Console can't report lost output, so it's never used, even by a library.
   claim Console.print never called
   claim Console.line never called
   claim if result is not 2 | 3 { io.write_stdout returned _ }
 
-  options = cli.read<Options>("footpad") catch e { return cli.report(e) }
+  options = cli.read<Options>("footpad", prints_help: false) catch e {
+    if e.reason is not :help { return cli.report(e) }
+    return print(e.help.map(line => "{line.unquoted()}\n").join(""), 0)
+  }
+
   answer = run(options) catch e {
     return io.report(2, "footpad: {system.unquoted_line(e.message)}")
   }
 
-  io.write_stdout(answer.text) catch e {
-    return io.report(3, "footpad: the output is incomplete: {e}")
-  }
-
-  if answer.is_safe { 0 } else { 1 }
+  print(answer.text, if answer.is_safe { 0 } else { 1 })
 }

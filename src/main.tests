@@ -362,6 +362,17 @@ test "bad input prints no map, and names the file and the place" with scenarios 
   })
 }
 
+test "the help gives the usage and each option on a line" with scenarios {
+  with_tool(() => {
+    outcome = run_command(each("--help", "-h"))
+    expect outcome.exit_code == 0 and outcome.stderr == ""
+    expect outcome.stdout.starts_with("usage: footpad [options] TERRAIN LANDER\n")
+    expect outcome.stdout.contains("\n  --site X,Y ")
+      and outcome.stdout.contains("\n  --no-data N ")
+    expect outcome.stdout.ends_with("\n  -h, --help\n")
+  })
+}
+
 test "lost output exits with 3" with scenarios {
   with_tool(() => {
     process = start_command(each("field lander", "field lander --site 1,3", "--help", "-h"))
