@@ -75,6 +75,16 @@ if output was lost, even the help.
 lines are skipped, and so are comments, whose first word is `#` alone. A line that begins like `#N/A`
 is refused. Name `-` to read the terrain from standard input.
 
+A terrain needs no stated size, end mark or last newline, so damage that leaves it well formed goes
+unnoticed, and can make an unsafe site look safe:
+- A file that's cut off after a row is a shorter map. One that's cut off inside a row's last number
+  also has a wrong height, as when 345 becomes 3, or a gap's -9999 becomes -99.
+- A row is lost, and its neighbors joined, if it's deleted or left blank, begins with `#` alone, or
+  follows a comment that lost its newline.
+- Tabs are only spacing, so a spreadsheet's empty cell isn't unknown ground. A row of them is lost.
+  If each row has the same number of them, the heights after them shift to the left.
+- A changed digit or sign is just another height.
+
 If your grid marks its gaps with a number, name it, as in `--no-data -9999`. Every cell with that value
 is then unknown, just as if it were `?`, however it's spelled, so `-09999` matches too. The number is
 whole, with up to 18 digits and perhaps a sign, and may be outside the range of heights. Repeat the
@@ -134,14 +144,14 @@ Only tested:
 - The command line, passing the files and results from one step to the next, and the exit codes.
 - Printing the map, the legend, the best site and the working. That includes the working's formulas
   and rounded figures, and which foot or cell each line names.
-- Reading JSON, the ranges of the lander's numbers, and the place and wording of each refusal.
+- Reading JSON, including that a missing `shared_belly` is `false`, the ranges of the lander's numbers,
+  and the place and wording of each refusal.
 
 The tests compare the whole printed report and the whole of `--site`'s working with slow, independent
 models on random cases, the latter also with numbers at the ends of their ranges. Another model checks
 which outlines are refused and which cells are under them, out to the greatest reach. Sample files are
 damaged by one byte in every possible way, and each copy has to be refused or read as it stands.
-Damage that leaves a well-formed file, such as a changed digit, can't be noticed.
 
 The claims' definitions are in src/terrain_format.stet, src/lander.stet, src/coverage.stet,
 src/resting.stet, src/hazards.stet, src/safety.stet and src/best_site.stet. [NOTES.md](NOTES.md) has
-the questions that the spec leaves open.
+the rules that the spec leaves out.
