@@ -15,6 +15,10 @@ None.
 7. A malformed or senseless input is refused with the place of the mistake, and never becomes a map.
 8. No outline stands for two headings unless the lander's file says that it may.
 9. With `--no-data`, the answer is exactly the one for a terrain with `?` in those cells.
+10. An onboard map never passes if it accepts an unsafe site, and every miss and false alarm that's
+    reported is real.
+11. No missed site is farther from a rejected one than the worst miss is.
+12. Without `--onboard`, `--scale` and `--chosen`, no answer but the help depends on the comparison.
 
 ## Other rules
 - A cell is under the belly if the outline covers or touches its square, even at one corner.
@@ -44,3 +48,9 @@ None.
   row, and then to the left. A plane that all four feet touch is shown once.
 - `--site` shows a heading's name as a JSON string, with U+FFFD for any control character or direction
   mark that JSON doesn't escape.
+- An onboard file is refused at its first bad character, if it has one, before its size is judged. A
+  space, a byte-order mark and a CR with no LF after it are all bad characters, so a line of spaces
+  doesn't end the map. Its lines and columns are counted from 1.
+- An onboard file that is empty, or begins with an empty line, has the wrong size.
+- `--onboard` needs a file, and doesn't take `-`. `--scale 1` without it is refused like any other K.
+- A chosen site that's safe doesn't fail the comparison, even if the onboard map rejects it.
