@@ -1,29 +1,40 @@
-// The command: reads the two files, and prints the answer.
+// The command: reads the files, and prints the answer.
 must not panic
 
 import cli
 import io
 import system
 import ./best_site
+import ./comparison
 import ./explain
 import ./lander
+import ./onboard
 import ./report
 import ./safety
 import ./terrain
 
 // Maps where a four-legged lander can rest safely. Exits with 0 if a site is safe, 1 if none is,
-// and 2 for bad input.
+// and 2 for bad input. With --onboard, 1 means that an unsafe site was accepted.
 data Options {
   terrain: cli.FileOrDash,  // rows of whole-number heights, with ? for unknown
   lander: cli.File,         // the feet, belly and limits, in JSON
   site: safety.Site?,       // explain this site's verdict, in place of the map
   no_data: List<NoData>,    // read this number in the terrain as ?
+  onboard: cli.File?,       // score this onboard hazard map, in place of the map
+  scale: onboard.Scale?,    // each onboard cell covers K by K sites, or just one if left out
 }
+  where onboard is not none or scale is none, "--scale needs --onboard",
+    onboard is none or site is none, "--site can't be used with --onboard"
 
 type NoData = Int where -999_999_999_999_999_999 <= it <= 999_999_999_999_999_999
 
 Options is cli.Cli {
-  terrain as "TERRAIN", lander as "LANDER", site as "--site X,Y", no_data as "--no-data N"
+  terrain as "TERRAIN",
+  lander as "LANDER",
+  site as "--site X,Y",
+  no_data as "--no-data N",
+  onboard as "--onboard FILE",
+  scale as "--scale K"
 }
 
 data BadInput { message: Text }
@@ -40,6 +51,17 @@ fn read_terrain(file: cli.FileOrDash, no_data: Set<Int>) -> terrain.Terrain {
 fn read_lander(file: cli.File) -> lander.Lander {
   source = io.reader(file.path()).read_all() catch e { fail BadInput { message: e.unquoted() } }
   lander.parse(source) catch e { fail BadInput { message: "{file.text()}: {e}" } }
+}
+
+fn read_onboard(
+  file: cli.File,
+  ground: terrain.Terrain,
+  scale: onboard.Scale,
+) -> onboard.OnboardMap {
+  source = io.reader(file.path()).read_all() catch e { fail BadInput { message: e.unquoted() } }
+  onboard.parse(source, ground.width, ground.rows.size, scale) catch e {
+    fail BadInput { message: "{file.text()}: {e}" }
+  }
 }
 
 fn answer_for_map(ground: terrain.Terrain, craft: lander.Lander) -> Answer {
@@ -61,10 +83,26 @@ fn answer_for_site(ground: terrain.Terrain, craft: lander.Lander, site: safety.S
   }
 }
 
+fn answer_for_onboard(
+  ground: terrain.Terrain,
+  craft: lander.Lander,
+  map: onboard.OnboardMap,
+) -> Answer {
+  proved require map.width == ground.width and map.height == ground.rows.size
+
+  reference = safety.survey(ground, craft)
+  Answer {
+    text: report.comparison_text(comparison.marks(reference, map), best_site.find(reference)),
+    is_safe: comparison.passes(reference, map),
+  }
+}
+
 fn run(options: Options) -> Answer {
   craft = read_lander(options.lander)
   ground = read_terrain(options.terrain, Set.of(options.no_data.map(number => Int(number))))
-  if options.site is some(site) {
+  if options.onboard is some(file) {
+    answer_for_onboard(ground, craft, read_onboard(file, ground, options.scale else 1))
+  } else if options.site is some(site) {
     answer_for_site(ground, craft, site)
   } else {
     answer_for_map(ground, craft)

@@ -1,6 +1,7 @@
 // These tests run the real main on a simulated machine.
 import random
 import server/scenarios { CommandResult, run_command, start_command }
+import ./comparison_model { Trial }
 import ./model
 
 const small_lander = """
@@ -407,4 +408,226 @@ test "a damaged file is refused or mapped, and never crashes" (
   }
 
   expect safety.survey(ground, craft).rows.size == ground.rows.size
+}
+
+// Level ground, with a rock at 3,3.
+const rocky_field = "0 0 0 0 0 0 0 0 0 0 0 0 0 0\n".repeat(3)
+  + "0 0 0 45 0 0 0 0 0 0 0 0 0 0\n"
+  + "0 0 0 0 0 0 0 0 0 0 0 0 0 0\n".repeat(4)
+
+fn run_onboard(survey: Str, onboard_map: Str, options: Str = "") -> CommandResult {
+  scenarios.write_file("onboard.txt", onboard_map)
+  run_on_survey(survey, "--onboard onboard.txt {options}")
+}
+
+test "a saved report serves as an onboard map, and passes" with scenarios {
+  expected = """
+    xxxxxxxxxxxxxx
+    x............x
+    x.xxx........x
+    x.xxx........x
+    x.xxx........x
+    x............x
+    x............x
+    xxxxxxxxxxxxxx
+
+    .  63 safe, and accepted
+    x  49 unsafe, and rejected
+    -   0 safe, but rejected with an unsafe site
+    F   0 false alarm
+    T   0 missed: too much tilt
+    C   0 missed: too little clearance
+    B   0 missed: too much tilt and too little clearance
+    ?   0 missed: unknown ground under a foot or the belly
+
+    best site: 7,3
+    nearest unsafe cell: 4,3 (squared distance 9)
+
+    """
+
+  with_tool(() => {
+    saved = run_on_survey(rocky_field, "").stdout
+    expect run_onboard(rocky_field, saved) == CommandResult { stdout: expected }
+  })
+}
+
+test "each miss shows its reason, and the onboard map's reasons aren't compared" with scenarios {
+  survey = """
+    0 0 0 0 0 0 0 0 -9999 0 0 0 0 0
+    0 0 0 0 0 0 0 0 0 0 0 0 0 0
+    0 0 0 0 0 0 0 0 0 0 0 0 0 0
+    0 0 0 45 0 0 0 0 0 0 0 0 0 0
+    0 0 0 0 0 0 0 0 0 0 0 0 0 0
+    0 0 0 0 0 0 0 0 0 0 200 0 0 0
+    0 0 0 0 0 0 0 0 0 0 0 200 0 0
+    0 0 0 0 0 0 0 0 0 0 0 0 0 0
+
+    """
+
+  onboard_map =
+    "XXXXXXXXXXXXXX\r\nX..........CB?\r\n" + "X............?\r\n".repeat(5) + "TTTTTTTTTTTTTT\r\n"
+  expected = """
+    xxxxxxxxxxxxxx
+    x......???.FFx
+    x.TCT........x
+    x.CCC........x
+    x.TCT....TCT.x
+    x........CBCTx
+    x........TCBCx
+    xxxxxxxxxxxxxx
+
+    .  47 safe, and accepted
+    x  40 unsafe, and rejected
+    -   0 safe, but rejected with an unsafe site
+    F   2 false alarm
+    T   8 missed: too much tilt
+    C  10 missed: too little clearance
+    B   2 missed: too much tilt and too little clearance
+    ?   3 missed: unknown ground under a foot or the belly
+
+    best site: 11,2
+    nearest unsafe cell: 11,0 (squared distance 4)
+
+    """
+
+  with_tool(() => {
+    expect run_onboard(survey, onboard_map, "--no-data -9999")
+      == CommandResult { exit_code: 1, stdout: expected }
+  })
+}
+
+test "a rejected cell is a false alarm only if all of its sites are safe" with scenarios {
+  expected = """
+    xxxxxxxxxxxxxx
+    x------------x
+    x-xxx--------x
+    x-xxx-...FFF-x
+    x-xxx-...FFF-x
+    x-----...FFF-x
+    x------------x
+    xxxxxxxxxxxxxx
+
+    .   9 safe, and accepted
+    x  49 unsafe, and rejected
+    -  45 safe, but rejected with an unsafe site
+    F   9 false alarm
+    T   0 missed: too much tilt
+    C   0 missed: too little clearance
+    B   0 missed: too much tilt and too little clearance
+    ?   0 missed: unknown ground under a foot or the belly
+
+    best site: 7,3
+    nearest unsafe cell: 4,3 (squared distance 9)
+
+    """
+
+  with_tool(() => {
+    expect run_onboard(rocky_field, "XXXXX\nXX.XX\nXXXXX", "--scale 3")
+      == CommandResult { stdout: expected }
+  })
+}
+
+test "accepting unknown ground is a miss, and the overhang counts for nothing" with scenarios {
+  expected = """
+    ?????????
+    ?.......?
+    ?.......?
+    ?.......?
+    x---....?
+    xxxx?????
+
+    . 25 safe, and accepted
+    x  5 unsafe, and rejected
+    -  3 safe, but rejected with an unsafe site
+    F  0 false alarm
+    T  0 missed: too much tilt
+    C  0 missed: too little clearance
+    B  0 missed: too much tilt and too little clearance
+    ? 21 missed: unknown ground under a foot or the belly
+
+    best site: 2,2
+    nearest unsafe cell: 0,2 (squared distance 4)
+
+    """
+
+  with_tool(() => {
+    expect run_onboard("0 0 0 0 0 0 0 0 0\n".repeat(6), "...\nX..\n", "--scale 4")
+      == CommandResult { exit_code: 1, stdout: expected }
+  })
+}
+
+test "an onboard map passes if it rejects everything, even when no site is safe" with scenarios {
+  expected = """
+    xx
+    xx
+
+    . 0 safe, and accepted
+    x 4 unsafe, and rejected
+    - 0 safe, but rejected with an unsafe site
+    F 0 false alarm
+    T 0 missed: too much tilt
+    C 0 missed: too little clearance
+    B 0 missed: too much tilt and too little clearance
+    ? 0 missed: unknown ground under a foot or the belly
+
+    best site: none
+
+    """
+
+  with_tool(() => {
+    expect run_onboard("0 0\n0 0\n", "X\n", "--scale 1000") == CommandResult { stdout: expected }
+  })
+}
+
+fn run_trial(trial: Trial) -> CommandResult {
+  run_onboard(trial.survey, trial.cells.join("\n"), "--scale {trial.scale}")
+}
+
+test "the comparison and its exit code match a slow model's" (seed: u64) with scenarios {
+  trial = Trial.new(seed)
+  with_tool(() => {
+    (stdout, exit_code) = trial.expected(run_on_survey(trial.survey, "").stdout)
+    expect run_trial(trial) == CommandResult { stdout, exit_code }
+  })
+}
+
+test "the random comparisons reach every symbol, and pass as well as fail" with scenarios {
+  with_tool(() => {
+    outcomes = List.filled_by(100, seed => run_trial(Trial.new(u64(seed))))
+    maps = outcomes.map(outcome => outcome.stdout.cut_text("\n\n").0)
+    for symbol in ".x-FTCB?".bytes { expect maps.count(map => map.bytes.has(symbol)) >= 3 }
+    expect 10 <= outcomes.count(outcome => outcome.exit_code == 0) <= 90
+  })
+}
+
+test "a bad onboard file is refused by name, with the size expected or the place" with scenarios {
+  with_tool(() => {
+    expect run_onboard(rocky_field, "XXXX\nXX.X\n", "--scale 3")
+      == refused("onboard.txt: expected a map 5 wide and 3 high, but line 1 is 4 wide")
+    expect run_onboard(rocky_field, "XXXXX\nXX0XX\nXXXXX\n", "--scale 3")
+      == refused("onboard.txt: line 2, column 3: expected one of . X T C B ?")
+    expect run_command("field lander --onboard nowhere")
+      == refused("nowhere: no such file or folder")
+  })
+}
+
+test "a missing or bad --scale is refused by name" with scenarios {
+  value = each("", "0", "-1", "1001", "1.5", "two", "99999999999999999999")
+  with_tool(() => {
+    outcome = run_onboard("0\n", "X\n", "--scale {value}")
+    expect outcome.exit_code == 2 and outcome.stdout == ""
+    expect outcome.stderr.starts_with("footpad: --scale ")
+  })
+}
+
+test "options that don't go together are refused by name" with scenarios {
+  (options, message) = each(
+    ("--scale 1", "--scale needs --onboard"),
+    ("--scale 2 --site 1,1", "--scale needs --onboard"),
+    ("--onboard field --site 1,1", "--site can't be used with --onboard"),
+  )
+
+  with_tool(() => {
+    expect run_command("field lander {options}") == refused("{message} (see --help)")
+  })
 }

@@ -1,11 +1,26 @@
-// The text of the safety map, its legend and the best site.
+// The text of the safety map or the comparison, its legend and the best site.
 import ./best_site { Best }
+import ./comparison { Mark }
 import ./safety { SafetyMap, Verdict }
 
-fn map_text(rows: [List<Verdict>]) -> Text {
+// What a map shows at a site.
+trait Charted {
+  // Its symbol, and its text in the legend.
+  key(self) -> (Ascii, Str)
+}
+
+Verdict is Charted {
+  fn key(self) -> (Ascii, Str) { (@symbol, @meaning) }
+}
+
+Mark is Charted {
+  fn key(self) -> (Ascii, Str) { (@symbol, @meaning) }
+}
+
+fn map_text<T: Charted>(rows: [List<T>]) -> Text {
   var text = ""
   for row in rows {
-    for verdict in row { text.push(verdict.symbol) }
+    for kind in row { text.push(kind.key().0) }
     text.push('\n')
   }
 
@@ -13,12 +28,13 @@ fn map_text(rows: [List<Verdict>]) -> Text {
 }
 
 // Gives each symbol, how many cells have it, and its meaning.
-fn legend(rows: [List<Verdict>]) -> Text {
+fn legend<T: Charted + Equal>(rows: [List<T>], kinds: [T]) -> Text {
   width = "{rows.sum(row => i128(row.size))}".size
   var text = ""
-  for verdict in Verdict.all {
-    count = "{rows.sum(row => i128(row.count(other => other == verdict)))}"
-    text.add("{Char(verdict.symbol)} {count.pad_start(width)} {verdict.meaning}\n")
+  for kind in kinds {
+    (symbol, meaning) = kind.key()
+    count = "{rows.sum(row => i128(row.count(other => other == kind)))}"
+    text.add("{Char(symbol)} {count.pad_start(width)} {meaning}\n")
   }
 
   text
@@ -35,5 +51,9 @@ fn best_text(found: Best?) -> Text {
 }
 
 pub fn full_text(map: SafetyMap, best: Best?) -> Text {
-  "{map_text(map.rows)}\n{legend(map.rows)}\n{best_text(best)}"
+  "{map_text(map.rows)}\n{legend(map.rows, Verdict.all)}\n{best_text(best)}"
+}
+
+pub fn comparison_text(marks: [List<Mark>], best: Best?) -> Text {
+  "{map_text(marks)}\n{legend(marks, Mark.all)}\n{best_text(best)}"
 }
