@@ -149,11 +149,11 @@ pub spec fn is_measured(map: SafetyMap, best: Best) -> Bool {
     and best.squared_distance == span(best.site.x, best.site.y, best.nearest_unsafe)
 }
 
-// Every site before this one in reading order is nearer to an unsafe cell.
-pub spec fn wins_ties(map: SafetyMap, best: Best) -> Bool {
+// Every candidate before this site in reading order is nearer to an unsafe cell.
+pub spec fn wins_ties(map: SafetyMap, is_candidate: fn(Int, Int) -> Bool, best: Best) -> Bool {
   every y in 0..map.rows.size {
     every x in 0..map.width {
-      if y < best.site.y or (y == best.site.y and x < best.site.x) {
+      if is_candidate(x, y) and (y < best.site.y or (y == best.site.y and x < best.site.x)) {
         has_unsafe_within(map, x, y, best.squared_distance - 1)
       }
     }
@@ -175,21 +175,46 @@ pub fn find(map: SafetyMap) -> Best? {
     }
   }
 
-  claim if result is some(best) { wins_ties(map, best) }
+  claim if result is some(best) { wins_ties(map, (_, _) => true, best) }
+
+  find_among(map, (_, _) => true)
+}
+
+// Like `find`, but it chooses only among the candidates, and returns none if none of them is safe.
+pub fn find_among(map: SafetyMap, is_candidate: pure fn(Int, Int) -> Bool) -> Best? {
+  claim if result is some(best) {
+    is_candidate(best.site.x, best.site.y)
+      and is_measured(map, best)
+      and wins_ties(map, is_candidate, best)
+  }
+
+  claim every y in 0..map.rows.size {
+    every x in 0..map.width {
+      if is_candidate(x, y) {
+        if result is some(best) {
+          has_unsafe_within(map, x, y, best.squared_distance)
+        } else {
+          is_unsafe(map, x, y)
+        }
+      }
+    }
+  }
 
   var best: Best? = none
   var openings = List.filled(map.width, Opening { above: -1, below: -1 })
   for y in 0..map.rows.size {
     openings = List.filled_by(map.width, x => next_opening(map, x, y, openings[x]))
     for x, nearest_unsafe in nearest_unsafe_cells(map, openings, y) {
-      invariant is_best_before(map, best, x, y)
-      invariant if best is some(found) { wins_ties(map, found) }
+      invariant is_best_before(map, is_candidate, best, x, y)
+      invariant if best is some(found) {
+        is_candidate(found.site.x, found.site.y) and wins_ties(map, is_candidate, found)
+      }
 
       site = Point { x, y }
       distance = squared_distance(site, nearest_unsafe)
       proof no_gap_means_same_cell(x, y, nearest_unsafe)
-      if distance > (best?.squared_distance else 0) {
-        proof farther_site_wins_ties(map, best, Best {
+      if distance > (best?.squared_distance else 0) and is_candidate(x, y) {
+        proof farther_site_wins_ties(map, is_candidate, best, Best {
           site,
           nearest_unsafe,
           squared_distance: distance,

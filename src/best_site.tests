@@ -39,6 +39,17 @@ test "distance is in a straight line" {
   expect best_of(7, 7, [(1, 1), (5, 1), (1, 5), (5, 5)]) == (3, 3, 8)
 }
 
+test "only a safe candidate is chosen, though every unsafe cell counts" {
+  map = map_of(7, 7, [(2, 3)])
+  expect find_among(map, (x, y) => x == 1 and y >= 2) == Best {
+    site: Point { x: 1, y: 5 },
+    nearest_unsafe: Point { x: -1, y: 5 },
+    squared_distance: 4,
+  }
+
+  expect find_among(map, (x, y) => x == 2 and y == 3) is none
+}
+
 type Side = Int where 1 <= it <= 16
 
 test "the best site matches a search of every pair of cells" (

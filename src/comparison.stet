@@ -1,4 +1,5 @@
 // Scores an onboard map against the reference, a site at a time.
+import ./best_site { AnyCell, Point, gap }
 import ./onboard { OnboardMap }
 import ./safety { SafetyMap, Verdict }
 
@@ -104,4 +105,68 @@ pub fn passes(reference: SafetyMap, map: OnboardMap) -> Bool {
   }
 
   true
+}
+
+// A missed site, the reason that it's unsafe, and how far it is from the nearest rejected site.
+pub data Miss { site: Point, verdict: Verdict, squared_distance: i128 }
+
+pub spec fn is_missed(reference: SafetyMap, map: OnboardMap, x: Int, y: Int) -> Bool {
+  map.accepts(x, y) and not reference.is_safe(x, y)
+}
+
+// Everything off the terrain counts as rejected.
+pub spec fn has_rejected_within(map: OnboardMap, x: Int, y: Int, limit: Int) -> Bool {
+  any cell: Point {
+    not map.accepts(cell.x, cell.y) and gap(x, y, cell.x, cell.y) <= limit
+  }
+}
+
+// The site is missed, and its reason and its distance are true.
+pub spec fn is_measured(reference: SafetyMap, map: OnboardMap, miss: Miss) -> Bool {
+  (x, y) = (miss.site.x, miss.site.y)
+  is_missed(reference, map, x, y)
+    and reference.rows.get(y) is some(row)
+    and row.get(x) == miss.verdict
+    and has_rejected_within(map, x, y, miss.squared_distance)
+    and not has_rejected_within(map, x, y, miss.squared_distance - 1)
+}
+
+// The map as the onboard software sees it. Its reasons aren't kept, so they're all unknown.
+fn believed(map: OnboardMap) -> SafetyMap {
+  claim result.width == map.width and result.rows.size == map.height
+  claim every x: Int, y: Int { best_site.is_unsafe(result, x, y) == not map.accepts(x, y) }
+
+  rows = List.filled_by(map.height, y => List.filled_by(map.width, x => {
+    if map.accepts(x, y) { Verdict.safe } else { Verdict.unknown }
+  }))
+
+  SafetyMap { width: map.width, rows }
+}
+
+// Returns the missed site that's farthest from any rejected one. That's the unsafe site which the
+// onboard software would think best.
+pub fn worst_miss(reference: SafetyMap, map: OnboardMap) -> Miss? {
+  proved require is_same_size(reference, map)
+  claim if result is some(worst) { is_measured(reference, map, worst) }
+
+  // No missed site is farther from a rejected one, or as far and earlier in reading order. If
+  // there's no worst miss, then no site is missed.
+  claim every y in 0..map.height {
+    every x in 0..map.width {
+      if is_missed(reference, map, x, y) {
+        result is some(worst)
+          and has_rejected_within(map, x, y, worst.squared_distance)
+          and if y < worst.site.y or (y == worst.site.y and x < worst.site.x) {
+            has_rejected_within(map, x, y, worst.squared_distance - 1)
+          }
+      }
+    }
+  }
+
+  worst = try best_site.find_among(believed(map), (x, y) => not reference.is_safe(x, y))
+  Miss {
+    site: worst.site,
+    verdict: reference.rows[worst.site.y][worst.site.x],
+    squared_distance: worst.squared_distance,
+  }
 }

@@ -54,6 +54,40 @@ fn Trial.symbol(self, reference: [Str], x: Int, y: Int) -> Char {
   'F'
 }
 
+// Returns the squared distance to the nearest site that has one of the symbols, or is off the map.
+fn distance_to(symbols: Str, rows: [Str], x: Int, y: Int) -> Int {
+  var nearest = Int.max_value()
+  for v in -1..=rows.size {
+    for u in -1..=rows[0].size {
+      if (rows.get(v) else "").get(u) is some(symbol) and not symbols.bytes.has(symbol) { continue }
+      nearest = min(nearest, (u - x).pow(2) + (v - y).pow(2))
+    }
+  }
+
+  nearest
+}
+
+// Returns none if the symbol isn't a miss's.
+fn reason_for(symbol: u8) -> Str? {
+  (try meanings.first_where(entry => entry.0[0] == symbol)).1.strip_prefix("missed: ")
+}
+
+fn worst_miss_line(rows: [Str]) -> Text {
+  var line = "worst miss: none\n", farthest = 0
+  for y, row in rows {
+    for x, symbol in row.bytes {
+      reason = reason_for(symbol) else continue
+      distance = distance_to("x-F", rows, x, y)
+      if distance > farthest {
+        farthest = distance
+        line = "worst miss: {x},{y} ({reason}, squared distance {distance})\n"
+      }
+    }
+  }
+
+  line
+}
+
 // Returns what's printed, and the exit code.
 pub fn Trial.expected(self, usual_report: Str) -> (Text, u8) {
   [drawn, _, best_lines] = usual_report.split_text("\n\n").list() else panic("it has three parts")
@@ -71,5 +105,8 @@ pub fn Trial.expected(self, usual_report: Str) -> (Text, u8) {
   })
 
   has_failed = map.bytes.any(symbol => "TCB?".bytes.has(symbol))
-  ("{map}\n{legend.join("")}\n{best_lines}", if has_failed { 1 } else { 0 })
+  (
+    "{map}\n{legend.join("")}\n{best_lines}{worst_miss_line(map.lines())}",
+    if has_failed { 1 } else { 0 },
+  )
 }

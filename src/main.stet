@@ -92,7 +92,11 @@ fn answer_for_onboard(
 
   reference = safety.survey(ground, craft)
   Answer {
-    text: report.comparison_text(comparison.marks(reference, map), best_site.find(reference)),
+    text: report.comparison_text(
+      comparison.marks(reference, map),
+      best_site.find(reference),
+      comparison.worst_miss(reference, map),
+    ),
     is_safe: comparison.passes(reference, map),
   }
 }

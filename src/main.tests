@@ -442,6 +442,7 @@ test "a saved report serves as an onboard map, and passes" with scenarios {
 
     best site: 7,3
     nearest unsafe cell: 4,3 (squared distance 9)
+    worst miss: none
 
     """
 
@@ -487,6 +488,7 @@ test "each miss shows its reason, and the onboard map's reasons aren't compared"
 
     best site: 11,2
     nearest unsafe cell: 11,0 (squared distance 4)
+    worst miss: 3,3 (too little clearance, squared distance 9)
 
     """
 
@@ -518,6 +520,7 @@ test "a rejected cell is a false alarm only if all of its sites are safe" with s
 
     best site: 7,3
     nearest unsafe cell: 4,3 (squared distance 9)
+    worst miss: none
 
     """
 
@@ -547,6 +550,7 @@ test "accepting unknown ground is a miss, and the overhang counts for nothing" w
 
     best site: 2,2
     nearest unsafe cell: 0,2 (squared distance 4)
+    worst miss: 0,0 (unknown ground under a foot or the belly, squared distance 1)
 
     """
 
@@ -571,6 +575,7 @@ test "an onboard map passes if it rejects everything, even when no site is safe"
     ? 0 missed: unknown ground under a foot or the belly
 
     best site: none
+    worst miss: none
 
     """
 

@@ -1,6 +1,6 @@
 // The text of the safety map or the comparison, its legend and the best site.
 import ./best_site { Best }
-import ./comparison { Mark }
+import ./comparison { Mark, Miss }
 import ./safety { SafetyMap, Verdict }
 
 // What a map shows at a site.
@@ -54,6 +54,11 @@ pub fn full_text(map: SafetyMap, best: Best?) -> Text {
   "{map_text(map.rows)}\n{legend(map.rows, Verdict.all)}\n{best_text(best)}"
 }
 
-pub fn comparison_text(marks: [List<Mark>], best: Best?) -> Text {
-  "{map_text(marks)}\n{legend(marks, Mark.all)}\n{best_text(best)}"
+fn miss_text(found: Miss?) -> Text {
+  worst = found else return "worst miss: none\n"
+  "worst miss: {worst.site.x},{worst.site.y} ({worst.verdict.meaning}, squared distance {worst.squared_distance})\n"
+}
+
+pub fn comparison_text(marks: [List<Mark>], best: Best?, worst: Miss?) -> Text {
+  "{map_text(marks)}\n{legend(marks, Mark.all)}\n{best_text(best)}{miss_text(worst)}"
 }

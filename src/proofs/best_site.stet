@@ -97,18 +97,31 @@ spec fn is_no_better(map: SafetyMap, found: Best?, x: Int, y: Int) -> Bool {
   }
 }
 
-// `found` is the best of the sites that come before (end_x, end_y) in reading order.
-spec fn is_best_before(map: SafetyMap, found: Best?, end_x: Int, end_y: Int) -> Bool {
+// `found` is the best of the candidates that come before (end_x, end_y) in reading order.
+spec fn is_best_before(
+  map: SafetyMap,
+  is_candidate: fn(Int, Int) -> Bool,
+  found: Best?,
+  end_x: Int,
+  end_y: Int,
+) -> Bool {
   (if found is some(best) { is_measured(map, best) and best.squared_distance > 0 } else { true })
     and every y in 0..map.rows.size {
       every x in 0..map.width {
-        if y < end_y or (y == end_y and x < end_x) { is_no_better(map, found, x, y) }
+        if is_candidate(x, y) and (y < end_y or (y == end_y and x < end_x)) {
+          is_no_better(map, found, x, y)
+        }
       }
     }
 }
 
-proof fn farther_site_wins_ties(map: SafetyMap, found: Best?, next: Best) {
-  require is_best_before(map, found, next.site.x, next.site.y)
+proof fn farther_site_wins_ties(
+  map: SafetyMap,
+  is_candidate: fn(Int, Int) -> Bool,
+  found: Best?,
+  next: Best,
+) {
+  require is_best_before(map, is_candidate, found, next.site.x, next.site.y)
   require next.squared_distance > (found?.squared_distance else 0)
-  claim wins_ties(map, next)
+  claim wins_ties(map, is_candidate, next)
 }
