@@ -2,7 +2,7 @@
 //
 // It works a row at a time. Each column offers its unsafe cell that's nearest to the row, and each
 // site in the row then takes the nearest of those offers.
-import ./safety { SafetyMap }
+import ./safety { SafetyMap, Site }
 
 part proofs/best_site
 
@@ -140,6 +140,21 @@ fn nearest_unsafe_cells(map: SafetyMap, openings: [Opening], y: Size) -> List<Po
   }
 
   chosen.map(index => offers[index])
+}
+
+// Returns the squared distance from one site to its nearest unsafe cell.
+pub fn measure(map: SafetyMap, site: Site) -> i128 {
+  proved require site.x < map.width
+  claim has_unsafe_within(map, site.x, site.y, result)
+  claim not has_unsafe_within(map, site.x, site.y, result - 1)
+
+  var openings = List.filled(map.width, Opening { above: -1, below: -1 })
+  for y in 0..site.y + 1 {
+    openings = List.filled_by(map.width, x => next_opening(map, x, y, openings[x]))
+  }
+
+  nearest_unsafe = nearest_unsafe_cells(map, openings, site.y)[site.x]
+  squared_distance(Point { x: site.x, y: site.y }, nearest_unsafe)
 }
 
 // The site is safe, and its nearest unsafe cell and the distance to it are true.

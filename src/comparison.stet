@@ -1,7 +1,7 @@
 // Scores an onboard map against the reference, a site at a time.
 import ./best_site { AnyCell, Point, gap }
 import ./onboard { OnboardMap }
-import ./safety { SafetyMap, Verdict }
+import ./safety { SafetyMap, Site, Verdict }
 
 pub table Mark              | symbol: Ascii | meaning: Str {
   accepted                  | '.'           | "safe, and accepted"
@@ -91,13 +91,15 @@ pub fn marks(reference: SafetyMap, map: OnboardMap) -> List<List<Mark>> {
   }))
 }
 
-pub fn passes(reference: SafetyMap, map: OnboardMap) -> Bool {
-  claim result == every y in 0..map.height {
-    every x in 0..map.width {
-      if map.accepts(x, y) { reference.is_safe(x, y) }
-    }
-  }
+// Every accepted site has to be safe, and so does the chosen one.
+pub fn passes(reference: SafetyMap, map: OnboardMap, chosen: Site?) -> Bool {
+  claim result
+    == ((if chosen is some(site) { reference.is_safe(site.x, site.y) })
+      and every y in 0..map.height {
+        every x in 0..map.width { not is_missed(reference, map, x, y) }
+      })
 
+  if chosen is some(site) and not reference.is_safe(site.x, site.y) { return false }
   for y in 0..map.height {
     for x in 0..map.width {
       if map.accepts(x, y) and not reference.is_safe(x, y) { return false }
@@ -168,5 +170,21 @@ pub fn worst_miss(reference: SafetyMap, map: OnboardMap) -> Miss? {
     site: worst.site,
     verdict: reference.rows[worst.site.y][worst.site.x],
     squared_distance: worst.squared_distance,
+  }
+}
+
+// The reference's verdict on the chosen site, and how far it is from the nearest unsafe cell.
+pub data Choice { site: Site, verdict: Verdict, squared_distance: i128 }
+
+pub fn judge_choice(reference: SafetyMap, site: Site) -> Choice {
+  proved require site.x < reference.width, site.y < reference.rows.size
+  claim result.site == site and result.verdict == reference.rows[site.y][site.x]
+  claim best_site.has_unsafe_within(reference, site.x, site.y, result.squared_distance)
+  claim not best_site.has_unsafe_within(reference, site.x, site.y, result.squared_distance - 1)
+
+  Choice {
+    site,
+    verdict: reference.rows[site.y][site.x],
+    squared_distance: best_site.measure(reference, site),
   }
 }

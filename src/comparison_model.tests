@@ -1,7 +1,7 @@
 // Random onboard maps, and a slow model of the comparison that works from the usual report's text.
 import random
 
-pub data Trial { survey: Text, scale: Int, cells: List<Text> }
+pub data Trial { survey: Text, scale: Int, cells: List<Text>, chosen: (Int, Int)? }
 
 // The ground is level but for a few rocks and gaps. The onboard map rejects from none of its cells
 // to all of them.
@@ -27,7 +27,8 @@ pub fn Trial.new(seed: u64) -> Trial {
     cells.push(row)
   }
 
-  Trial { survey, scale, cells }
+  chosen = if rng.below(2) == 0 { some((rng.below(width), rng.below(height))) } else { none }
+  Trial { survey, scale, cells, chosen }
 }
 
 const meanings: List<(Text, Text)> = [
@@ -104,9 +105,14 @@ pub fn Trial.expected(self, usual_report: Str) -> (Text, u8) {
     "{symbol} {count.pad_start(digits)} {meaning}\n"
   })
 
-  has_failed = map.bytes.any(symbol => "TCB?".bytes.has(symbol))
-  (
-    "{map}\n{legend.join("")}\n{best_lines}{worst_miss_line(map.lines())}",
-    if has_failed { 1 } else { 0 },
-  )
+  var text = "{map}\n{legend.join("")}\n{best_lines}{worst_miss_line(map.lines())}"
+  var has_failed = map.bytes.any(symbol => "TCB?".bytes.has(symbol))
+  if @chosen is some((x, y)) {
+    verdict = reason_for(reference[y][x])
+      else "safe, squared distance {distance_to("TCB?", reference, x, y)}"
+    text.add("chosen site: {x},{y} ({verdict})\n")
+    if reference[y][x] != '.' { has_failed = true }
+  }
+
+  (text, if has_failed { 1 } else { 0 })
 }

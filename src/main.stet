@@ -14,7 +14,7 @@ import ./safety
 import ./terrain
 
 // Maps where a four-legged lander can rest safely. Exits with 0 if a site is safe, 1 if none is,
-// and 2 for bad input. With --onboard, 1 means that an unsafe site was accepted.
+// and 2 for bad input. With --onboard, 1 means that an unsafe site was accepted or chosen.
 data Options {
   terrain: cli.FileOrDash,  // rows of whole-number heights, with ? for unknown
   lander: cli.File,         // the feet, belly and limits, in JSON
@@ -22,8 +22,10 @@ data Options {
   no_data: List<NoData>,    // read this number in the terrain as ?
   onboard: cli.File?,       // score this onboard hazard map, in place of the map
   scale: onboard.Scale?,    // each onboard cell covers K by K sites, or just one if left out
+  chosen: safety.Site?,     // the site that the onboard software picked, in terrain cells
 }
   where onboard is not none or scale is none, "--scale needs --onboard",
+    onboard is not none or chosen is none, "--chosen needs --onboard",
     onboard is none or site is none, "--site can't be used with --onboard"
 
 type NoData = Int where -999_999_999_999_999_999 <= it <= 999_999_999_999_999_999
@@ -34,7 +36,8 @@ Options is cli.Cli {
   site as "--site X,Y",
   no_data as "--no-data N",
   onboard as "--onboard FILE",
-  scale as "--scale K"
+  scale as "--scale K",
+  chosen as "--chosen X,Y"
 }
 
 data BadInput { message: Text }
@@ -64,6 +67,14 @@ fn read_onboard(
   }
 }
 
+fn check_on_map(option: Str, site: safety.Site, ground: terrain.Terrain) {
+  if site.x >= ground.width or site.y >= ground.rows.size {
+    fail BadInput {
+      message: "{option} {site} is off the map, which ends at {ground.width - 1},{ground.rows.size - 1}",
+    }
+  }
+}
+
 fn answer_for_map(ground: terrain.Terrain, craft: lander.Lander) -> Answer {
   map = safety.survey(ground, craft)
   best = best_site.find(map)
@@ -71,12 +82,7 @@ fn answer_for_map(ground: terrain.Terrain, craft: lander.Lander) -> Answer {
 }
 
 fn answer_for_site(ground: terrain.Terrain, craft: lander.Lander, site: safety.Site) -> Answer {
-  if site.x >= ground.width or site.y >= ground.rows.size {
-    fail BadInput {
-      message: "--site {site} is off the map, which ends at {ground.width - 1},{ground.rows.size - 1}",
-    }
-  }
-
+  check_on_map("--site", site, ground)
   Answer {
     text: explain.site_text(ground, craft, site),
     is_safe: safety.judge(ground, craft, site) == :safe,
@@ -87,17 +93,20 @@ fn answer_for_onboard(
   ground: terrain.Terrain,
   craft: lander.Lander,
   map: onboard.OnboardMap,
+  chosen: safety.Site?,
 ) -> Answer {
   proved require map.width == ground.width and map.height == ground.rows.size
 
+  if chosen is some(site) { check_on_map("--chosen", site, ground) }
   reference = safety.survey(ground, craft)
   Answer {
     text: report.comparison_text(
       comparison.marks(reference, map),
       best_site.find(reference),
       comparison.worst_miss(reference, map),
+      chosen.map(site => comparison.judge_choice(reference, site)),
     ),
-    is_safe: comparison.passes(reference, map),
+    is_safe: comparison.passes(reference, map, chosen),
   }
 }
 
@@ -105,7 +114,12 @@ fn run(options: Options) -> Answer {
   craft = read_lander(options.lander)
   ground = read_terrain(options.terrain, Set.of(options.no_data.map(number => Int(number))))
   if options.onboard is some(file) {
-    answer_for_onboard(ground, craft, read_onboard(file, ground, options.scale else 1))
+    answer_for_onboard(
+      ground,
+      craft,
+      read_onboard(file, ground, options.scale else 1),
+      options.chosen,
+    )
   } else if options.site is some(site) {
     answer_for_site(ground, craft, site)
   } else {

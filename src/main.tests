@@ -370,6 +370,10 @@ test "the help gives the usage and each option on a line" with scenarios {
     expect outcome.stdout.starts_with("usage: footpad [options] TERRAIN LANDER\n")
     expect outcome.stdout.contains("\n  --site X,Y ")
       and outcome.stdout.contains("\n  --no-data N ")
+    for option in ["--onboard FILE", "--scale K", "--chosen X,Y"] {
+      expect outcome.stdout.contains("\n  {option} ")
+    }
+
     expect outcome.stdout.ends_with("\n  -h, --help\n")
   })
 }
@@ -443,12 +447,13 @@ test "a saved report serves as an onboard map, and passes" with scenarios {
     best site: 7,3
     nearest unsafe cell: 4,3 (squared distance 9)
     worst miss: none
+    chosen site: 8,3 (safe, squared distance 9)
 
     """
 
   with_tool(() => {
     saved = run_on_survey(rocky_field, "").stdout
-    expect run_onboard(rocky_field, saved) == CommandResult { stdout: expected }
+    expect run_onboard(rocky_field, saved, "--chosen 8,3") == CommandResult { stdout: expected }
   })
 }
 
@@ -489,11 +494,12 @@ test "each miss shows its reason, and the onboard map's reasons aren't compared"
     best site: 11,2
     nearest unsafe cell: 11,0 (squared distance 4)
     worst miss: 3,3 (too little clearance, squared distance 9)
+    chosen site: 4,2 (too much tilt)
 
     """
 
   with_tool(() => {
-    expect run_onboard(survey, onboard_map, "--no-data -9999")
+    expect run_onboard(survey, onboard_map, "--chosen 4,2 --no-data -9999")
       == CommandResult { exit_code: 1, stdout: expected }
   })
 }
@@ -530,6 +536,50 @@ test "a rejected cell is a false alarm only if all of its sites are safe" with s
   })
 }
 
+test "an unsafe chosen site fails, even with no miss" with scenarios {
+  expected = """
+    xxxxxxxxxxxxxx
+    x------------x
+    x-xxx-......-x
+    x-xxx-......-x
+    x-xxx-......-x
+    x-----......-x
+    x------------x
+    xxxxxxxxxxxxxx
+
+    .  24 safe, and accepted
+    x  49 unsafe, and rejected
+    -  39 safe, but rejected with an unsafe site
+    F   0 false alarm
+    T   0 missed: too much tilt
+    C   0 missed: too little clearance
+    B   0 missed: too much tilt and too little clearance
+    ?   0 missed: unknown ground under a foot or the belly
+
+    best site: 7,3
+    nearest unsafe cell: 4,3 (squared distance 9)
+    worst miss: none
+    chosen site: 3,3 (too little clearance)
+
+    """
+
+  with_tool(() => {
+    expect run_onboard(
+      rocky_field,
+      "XXXXXXX\nXXX...X\nXXX...X\nXXXXXXX\n",
+      "--scale 2 --chosen 3,3",
+    ) == CommandResult { exit_code: 1, stdout: expected }
+  })
+}
+
+test "a safe chosen site passes, even if the onboard map rejects it" with scenarios {
+  with_tool(() => {
+    outcome = run_onboard(rocky_field, "X", "--scale 14 --chosen 6,4")
+    expect outcome.exit_code == 0
+    expect outcome.stdout.ends_with("\nchosen site: 6,4 (safe, squared distance 4)\n")
+  })
+}
+
 test "accepting unknown ground is a miss, and the overhang counts for nothing" with scenarios {
   expected = """
     ?????????
@@ -551,11 +601,12 @@ test "accepting unknown ground is a miss, and the overhang counts for nothing" w
     best site: 2,2
     nearest unsafe cell: 0,2 (squared distance 4)
     worst miss: 0,0 (unknown ground under a foot or the belly, squared distance 1)
+    chosen site: 4,2 (safe, squared distance 4)
 
     """
 
   with_tool(() => {
-    expect run_onboard("0 0 0 0 0 0 0 0 0\n".repeat(6), "...\nX..\n", "--scale 4")
+    expect run_onboard("0 0 0 0 0 0 0 0 0\n".repeat(6), "...\nX..\n", "--scale 4 --chosen 4,2")
       == CommandResult { exit_code: 1, stdout: expected }
   })
 }
@@ -585,7 +636,8 @@ test "an onboard map passes if it rejects everything, even when no site is safe"
 }
 
 fn run_trial(trial: Trial) -> CommandResult {
-  run_onboard(trial.survey, trial.cells.join("\n"), "--scale {trial.scale}")
+  chosen = if trial.chosen is some((x, y)) { "--chosen {x},{y}" } else { "" }
+  run_onboard(trial.survey, trial.cells.join("\n"), "--scale {trial.scale} {chosen}")
 }
 
 test "the comparison and its exit code match a slow model's" (seed: u64) with scenarios {
@@ -625,10 +677,32 @@ test "a missing or bad --scale is refused by name" with scenarios {
   })
 }
 
+test "--chosen has to name a site of the terrain, and not of the overhang" with scenarios {
+  with_tool(() => {
+    outside = each("14,0", "0,8")
+    expect run_onboard(rocky_field, ".", "--scale 20 --chosen {outside}")
+      == refused("--chosen {outside} is off the map, which ends at 13,7")
+    for malformed in ["3", "1,2,3", "-1,2", "a,b", "99999999999999999999,0"] {
+      outcome = run_onboard(rocky_field, ".", "--scale 20 --chosen {malformed}")
+      expect outcome.exit_code == 2 and outcome.stderr.starts_with("footpad: --chosen ")
+    }
+  })
+}
+
+test "a lost comparison exits with 3, whether or not it passes" with scenarios {
+  with_tool(() => {
+    scenarios.write_file("onboard.txt", each(".", "X"))
+    process = start_command("field lander --onboard onboard.txt --scale 10")
+    process.close_output()
+    expect process.wait_for_exit(1m) == 3
+  })
+}
+
 test "options that don't go together are refused by name" with scenarios {
   (options, message) = each(
     ("--scale 1", "--scale needs --onboard"),
     ("--scale 2 --site 1,1", "--scale needs --onboard"),
+    ("--chosen 1,1", "--chosen needs --onboard"),
     ("--onboard field --site 1,1", "--site can't be used with --onboard"),
   )
 

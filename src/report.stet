@@ -1,6 +1,6 @@
 // The text of the safety map or the comparison, its legend and the best site.
 import ./best_site { Best }
-import ./comparison { Mark, Miss }
+import ./comparison { Choice, Mark, Miss }
 import ./safety { SafetyMap, Verdict }
 
 // What a map shows at a site.
@@ -59,6 +59,17 @@ fn miss_text(found: Miss?) -> Text {
   "worst miss: {worst.site.x},{worst.site.y} ({worst.verdict.meaning}, squared distance {worst.squared_distance})\n"
 }
 
-pub fn comparison_text(marks: [List<Mark>], best: Best?, worst: Miss?) -> Text {
-  "{map_text(marks)}\n{legend(marks, Mark.all)}\n{best_text(best)}{miss_text(worst)}"
+fn choice_text(given: Choice?) -> Text {
+  choice = given else return ""
+  distance = if choice.verdict == :safe {
+    ", squared distance {choice.squared_distance}"
+  } else {
+    ""
+  }
+
+  "chosen site: {choice.site} ({choice.verdict.meaning}{distance})\n"
+}
+
+pub fn comparison_text(marks: [List<Mark>], best: Best?, worst: Miss?, choice: Choice?) -> Text {
+  "{map_text(marks)}\n{legend(marks, Mark.all)}\n{best_text(best)}{miss_text(worst)}{choice_text(choice)}"
 }
