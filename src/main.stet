@@ -3,6 +3,7 @@ must not panic
 
 import cli
 import io
+import parallel
 import system
 import ./best_site
 import ./comparison
@@ -99,13 +100,18 @@ fn answer_for_onboard(
 
   if chosen is some(site) { check_on_map("--chosen", site, ground) }
   reference = safety.survey(ground, craft)
-  Answer {
-    text: report.comparison_text(
-      comparison.marks(reference, map),
-      best_site.find(reference),
+
+  // Each search for a farthest site takes one core, so the two run side by side.
+  ((best, marks), (worst, choice)) = parallel.both_complete(
+    () => (best_site.find(reference), comparison.marks(reference, map)),
+    () => (
       comparison.worst_miss(reference, map),
       chosen.map(site => comparison.judge_choice(reference, site)),
     ),
+  )
+
+  Answer {
+    text: report.comparison_text(marks, best, worst, choice),
     is_safe: comparison.passes(reference, map, chosen),
   }
 }

@@ -26,6 +26,25 @@ expect_line '?   97600 unknown ground under a foot or the belly'   # 1001 * 1001
 # On the diagonal, this is 272 from the unknown border and 192 * sqrt(2) from the rock's square.
 expect_line 'best site: 296,296'
 
+# That report, as an onboard map, is right about every site.
+mv out saved
+"$PROGRAM" field lander.json --onboard saved --chosen 296,296 > out
+expect_line 'x   98225 unsafe, and rejected'                       # 97600 + 625
+expect_line 'worst miss: none'
+expect_line 'chosen site: 296,296 (safe, squared distance 73728)'  # 2 * 192 * 192
+
+# In the largest cells, rejecting the first takes every safe site with it.
+printf 'XX\nXX\n' > rejects
+"$PROGRAM" field lander.json --onboard rejects --scale 1000 > out
+expect_line '-  903776 safe, but rejected with an unsafe site'     # 951 * 951 - 625
+
+# With everything accepted, the rock is the worst miss, 501 from the edge.
+printf '..\n..\n' > accepts
+code=0
+"$PROGRAM" field lander.json --onboard accepts --scale 1000 > out || code=$?
+[ "$code" = 1 ]
+expect_line 'worst miss: 500,500 (too little clearance, squared distance 251001)'
+
 # As a no-data number, the last of 10,001, the rock is a gap. It's also under the feet at 8 sites.
 "$PROGRAM" field lander.json $(seq -f '--no-data -%g' 10000) --no-data 301 > out
 expect_line 'C       0 too little clearance'
