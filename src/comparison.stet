@@ -29,12 +29,14 @@ pub spec fn is_same_size(reference: SafetyMap, map: OnboardMap) -> Bool {
   reference.width == map.width and reference.rows.size == map.height
 }
 
-// An unsafe site of the terrain is in the onboard cell at this column and row.
+// The site (x, y) is on the terrain, and in the onboard cell at this column and row.
+pub spec fn is_in_cell(map: OnboardMap, x: Int, y: Int, column: Int, row: Int) -> Bool {
+  0 <= x < map.width and 0 <= y < map.height and x / map.scale == column and y / map.scale == row
+}
+
 pub spec fn holds_unsafe(reference: SafetyMap, map: OnboardMap, column: Int, row: Int) -> Bool {
-  any y in 0..map.height {
-    any x in 0..map.width {
-      x / map.scale == column and y / map.scale == row and not reference.is_safe(x, y)
-    }
+  any site: AnyCell {
+    is_in_cell(map, site.x, site.y, column, row) and not reference.is_safe(site.x, site.y)
   }
 }
 
@@ -56,18 +58,60 @@ pub spec fn is_true(mark: Mark, reference: SafetyMap, map: OnboardMap, x: Int, y
   }
 }
 
+// The cell's sites that come before (x, y) in reading order are all safe.
+spec fn is_safe_before(
+  reference: SafetyMap,
+  map: OnboardMap,
+  column: Int,
+  row: Int,
+  x: Int,
+  y: Int,
+) -> Bool {
+  every site: AnyCell {
+    if is_in_cell(map, site.x, site.y, column, row)
+        and (site.y < y or (site.y == y and site.x < x)) {
+      reference.is_safe(site.x, site.y)
+    }
+  }
+}
+
 fn cell_has_unsafe(reference: SafetyMap, map: OnboardMap, column: Size, row: Size) -> Bool {
   proved require column < map.width.ceil_div(map.scale), row < map.height.ceil_div(map.scale)
   claim result == holds_unsafe(reference, map, column, row)
 
   (left, top) = (column * map.scale, row * map.scale)
   for y in top..min(top + map.scale, map.height) {
+    invariant is_safe_before(reference, map, column, row, left, y)
+
     for x in left..min(left + map.scale, map.width) {
-      if not reference.is_safe(x, y) { return true }
+      invariant is_safe_before(reference, map, column, row, x, y)
+
+      if not reference.is_safe(x, y) {
+        spec site = AnyCell { x, y }
+        prove is_in_cell(map, site.x, site.y, column, row)
+        return true
+      }
     }
   }
 
   false
+}
+
+// `has_unsafe` is for the onboard cells that row y runs through.
+fn row_marks(reference: SafetyMap, map: OnboardMap, y: Size, has_unsafe: [Bool]) -> List<Mark> {
+  proved require is_same_size(reference, map), y < map.height
+  proved require has_unsafe.size == map.width.ceil_div(map.scale)
+  proved require every column, found in has_unsafe {
+    found == holds_unsafe(reference, map, column, y / map.scale)
+  }
+
+  claim result.size == map.width
+  claim every x, mark in result { is_true(mark, reference, map, x, y) }
+
+  List.filled_by(map.width, x => {
+    proof quotient_bound(x, map.scale, has_unsafe.size)
+    mark_for(map.accepts(x, y), reference.rows[y][x], has_unsafe[x / map.scale])
+  })
 }
 
 // Returns a mark for every site, a row at a time from the top.
@@ -86,9 +130,12 @@ pub fn marks(reference: SafetyMap, map: OnboardMap) -> List<List<Mark>> {
     )
   })
 
-  List.filled_by(map.height, y => List.filled_by(map.width, x => {
-    mark_for(map.accepts(x, y), reference.rows[y][x], has_unsafe[y / map.scale][x / map.scale])
-  }))
+  prove every row, cells in has_unsafe {
+    cells.size == map.width.ceil_div(map.scale)
+      and every column, found in cells { found == holds_unsafe(reference, map, column, row) }
+  }
+
+  List.filled_by(map.height, y => row_marks(reference, map, y, has_unsafe[y / map.scale]))
 }
 
 // Every accepted site has to be safe, and so does the chosen one.
