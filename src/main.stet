@@ -98,6 +98,20 @@ fn answer_for_onboard(
 ) -> Answer {
   proved require map.width == ground.width and map.height == ground.rows.size
 
+  // The harm that must never happen, in terms of the ground and not the marks: a pass, though the
+  // lander couldn't rest safely at a site that the onboard software accepted or chose.
+  claim if succeeds and result.is_safe {
+    every y in 0..map.height {
+      every x in 0..map.width {
+        if map.accepts(x, y) { safety.is_right(:safe, ground, craft, x, y) }
+      }
+    }
+  }
+
+  claim if succeeds and result.is_safe and chosen is some(site) {
+    safety.is_right(:safe, ground, craft, site.x, site.y)
+  }
+
   if chosen is some(site) { check_on_map("--chosen", site, ground) }
   reference = safety.survey(ground, craft)
 
