@@ -18,7 +18,7 @@ None.
 10. An onboard map never passes if it accepts an unsafe site, and every miss and false alarm that's
     reported is real.
 11. No missed site is farther from a rejected one than the worst miss is.
-12. Without `--onboard`, `--scale` and `--chosen`, no answer but the help depends on the comparison.
+12. Without `--onboard`, `--scale` and `--chosen`, every answer but the help is as it was before them.
 
 ## Other rules
 - A cell is under the belly if the outline covers or touches its square, even at one corner.
@@ -54,3 +54,4 @@ None.
 - An onboard file that is empty, or begins with an empty line, has the wrong size.
 - `--onboard` needs a file, and doesn't take `-`. `--scale 1` without it is refused like any other K.
 - A chosen site that's safe doesn't fail the comparison, even if the onboard map rejects it.
+- The hint after an unknown option counts as help, so `--sca` suggests `--scale`.

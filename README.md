@@ -2,7 +2,8 @@
 
 Rests a four-legged lander on every cell of a height grid, at every listed heading, and checks each
 plane that stands on three feet without burying the fourth. It prints a safety map with reasons, and
-the site farthest from any unsafe cell. All comparisons are exact, in whole numbers.
+the site farthest from any unsafe cell. All comparisons are exact, in whole numbers. It can also
+score an onboard hazard map against this one.
 
 ## Running it
 
@@ -69,6 +70,82 @@ the clearance down, but neither figure decides anything.
 
 The exit code is 0 if a site is safe (with `--site`, if that one is), 1 if not, 2 for bad input and 3
 if output was lost, even the help.
+
+## Scoring an onboard map
+`--onboard FILE` prints a comparison in place of the usual report. The file has a line for each row and
+a character for each cell. `.` accepts every site in the cell, and `X`, `T`, `C`, `B` and `?` all reject
+them, whatever the reason. The map ends at the first empty line, so a saved report will serve.
+
+`--scale K` says that each cell covers K by K sites from the top left. K is from 1 to 1,000, and is 1 if
+left out. The file's width and height must be the terrain's divided by K, rounded up, and any overhang
+counts for nothing. `--chosen X,Y` is the site that the onboard software picked, in terrain cells. Both
+need `--onboard`, which can't be used with `--site`.
+
+[examples/onboard.txt](examples/onboard.txt) maps the same ground in cells of 2 by 2 sites. It sees the
+crater, but not the boulder:
+
+    XXXXXXXXXXXXXXXXXXXXXX
+    XXXXXXXXXXXXXXXXXXXXXX
+    XXXXXXXX.....XX.....XX
+    XXXXXXXXX...........XX
+    XXXXXXXXX...........XX
+    XXXXXXXXX...........XX
+    XXXXXXXX...........XXX
+    XXXXXXXX..........XXXX
+    XXXXXXXXXXXXXXXXXXXXXX
+    XXXXXXXXXXXXXXXXXXXXXX
+
+To score it:
+
+    tmp/footpad examples/crater.txt examples/lander.json \
+      --onboard examples/onboard.txt --scale 2 --chosen 24,10
+
+    xxxxxxxxxxxxxxxxxxxxxxxxxxxxxxxxxxxxxxxxxxxx
+    xxxxxxxxxxxxxxxxxxxxxxxxxxxxxxxxxxxxxxxxxxxx
+    xxxxxxxxxxxxxxxxxxxxxxxxxxxxxxxxxxxxxxxxxxxx
+    xxx------xxx---------------------xxxxx---xxx
+    xxx-FF-xxxxxxx--..........FFFF..TCCCCCT.-xxx
+    xxx-FFxxxxxxxxx-..........FFFF...CCCCC..-xxx
+    xxx--xxxxxxxxxxx--...............TCCCT..-xxx
+    xxx--xxxxxxxxxxxx-.................T....-xxx
+    xxx-xxxxxx-xxxxxx-......................-xxx
+    xxx-xxxxx--xxxxxx-......................-xxx
+    xxx-xxxxxx-xxxxxx-......................-xxx
+    xxx--xxxxxxxxxxxx-......................-xxx
+    xxx--xxxxxxxxxxx......................---xxx
+    xxx---xxxxxxxxxx......................xx-xxx
+    xxx-FF-xxxxxxxx-....................xxxxxxxx
+    xxx-FF---xxx----....................xxxxxxxx
+    xxx--------------------------------xxxxxxxxx
+    xxxxxxxxxxxxxxxxxxxxxxxxxxxxxxxxxxxxxxxxxxxx
+    xxxxxxxxxxxxxxxxxxxxxxxxxxxxxxxxxxxxxxxxxxxx
+    xxxxxxxxxxxxxxxxxxxxxxxxxxxxxxxxxxxxxxxxxxxx
+
+    . 238 safe, and accepted
+    x 492 unsafe, and rejected
+    - 116 safe, but rejected with an unsafe site
+    F  16 false alarm
+    T   5 missed: too much tilt
+    C  13 missed: too little clearance
+    B   0 missed: too much tilt and too little clearance
+    ?   0 missed: unknown ground under a foot or the belly
+
+    best site: 23,9
+    nearest unsafe cell: 16,9 (squared distance 49)
+    worst miss: 35,7 (too much tilt, squared distance 16)
+    chosen site: 24,10 (safe, squared distance 49)
+
+It rejects 132 safe sites, but 116 of them share a cell with an unsafe site, and had to go. Only the 16
+in wholly safe cells are false alarms. It also accepts the 18 unsafe sites around the boulder.
+
+The worst miss is the missed site that's farthest from any rejected one, and everything off the terrain
+counts as rejected. Distance and ties are as for the best site. Here it's 35,7, four cells below the
+rejected 35,3. The chosen site gets the reference's verdict, whatever the onboard map says there, and if
+it's safe, its squared distance to the reference's nearest unsafe cell.
+
+With `--onboard`, the exit code is 1 if any site is missed, as here, or the chosen site is unsafe.
+Otherwise it's 0, even when no site is safe. Bad input is still 2, and lost output 3. Comparing a million
+sites has taken about a tenth of a second longer than mapping them, or less.
 
 ## The input
 **The terrain** has a line for each row, with heights separated by spaces, and `?` for unknown. Blank
@@ -137,21 +214,28 @@ Proved, for every input:
   of its planes is a way to rest, and one fails on tilt, or on clearance, exactly when the lander can
   fail that way at that heading. So it gives the verdict's reasons, though `?` at one heading outranks
   a failure at another. This stops before the working is turned into text.
+- **An onboard file** is accepted exactly when the lines before its first empty one have the right size
+  and only the six characters. A site is then accepted exactly when its cell is a `.`.
+- **The comparison** gives every site the one mark that's true of it, so every miss and false alarm is
+  real, and none is left out. It passes exactly when no unsafe site is accepted or chosen.
+- **The worst miss** is a missed site, its reason and distance are true, and no missed site is farther
+  from a rejected one. Ties are broken as for the best site. There is none only when no site is missed.
+- **The chosen site** has the reference's verdict, and its true distance from the nearest unsafe cell.
 - **Nothing overflows or panics,** anywhere in the program. It can still run out of memory, and its
   running time isn't proved.
 
 Only tested:
 - The command line, passing the files and results from one step to the next, and the exit codes.
-- Printing the map, the legend, the best site and the working. That includes the working's formulas
-  and rounded figures, and which foot or cell each line names.
+- Printing the map, the legend, the best site, the comparison and the working. That includes the
+  legend's counts, the working's formulas and rounded figures, and which foot or cell each line names.
 - Reading JSON, including that a missing `shared_belly` is `false`, the ranges of the lander's numbers,
   and the place and wording of each refusal.
 
-The tests compare the whole printed report and the whole of `--site`'s working with slow, independent
-models on random cases, the latter also with numbers at the ends of their ranges. Another model checks
-which outlines are refused and which cells are under them, out to the greatest reach. Sample files are
-damaged by one byte in every possible way, and each copy has to be refused or read as it stands.
+The tests compare the whole printed report, the whole comparison and the whole of `--site`'s working with
+slow, independent models on random cases, the last also with numbers at the ends of their ranges. Another
+model checks which outlines are refused and which cells are under them, out to the greatest reach. Sample
+files are damaged by one byte in every possible way, and each copy has to be refused or read as it stands.
 
 The claims' definitions are in src/terrain_format.stet, src/lander.stet, src/coverage.stet,
-src/resting.stet, src/hazards.stet, src/safety.stet and src/best_site.stet. [NOTES.md](NOTES.md) has
-the rules that the spec leaves out.
+src/resting.stet, src/hazards.stet, src/safety.stet, src/best_site.stet, src/onboard_format.stet and
+src/comparison.stet. [NOTES.md](NOTES.md) has the rules that the spec leaves out.
