@@ -108,10 +108,10 @@ fn row_marks(reference: SafetyMap, map: OnboardMap, y: Size, has_unsafe: [Bool])
   claim result.size == map.width
   claim every x, mark in result { is_true(mark, reference, map, x, y) }
 
-  List.filled_by(map.width, x => {
-    proof quotient_bound(x, map.scale, has_unsafe.size)
-    mark_for(map.accepts(x, y), reference.rows[y][x], has_unsafe[x / map.scale])
-  })
+  List.filled_by(
+    map.width,
+    x => mark_for(map.accepts(x, y), reference.rows[y][x], has_unsafe[x / map.scale]),
+  )
 }
 
 // Returns a mark for every site, a row at a time from the top.

@@ -32,6 +32,7 @@ fn belly_cells(ground: Terrain, site: Site, belly: [Strip]) -> List<BellyCell> {
 
   var cells = List<BellyCell>()
   for index, strip in belly {
+    // Every cell of the earlier strips has been listed.
     invariant every done in belly[..index] { has_cells(cells, done, done.last + 1) }
 
     for x in strip.first..strip.last + 1 {
