@@ -1,7 +1,11 @@
 # Notes
 
 ## Open questions about the spec
-None.
+- **What should `--height-unit` do with a height that doesn't multiply to a whole number,** such as
+  `0.0455` with an N of 1,000? The ticket takes it that the product is whole. Such a height is refused,
+  with its place, since rounding it would break rule 4. No direction is safe either: raising a cell
+  under a foot can hide a rock or a slope, and so can lowering one under the belly. A finer survey
+  needs the lander's file in a finer unit, and a larger N.
 
 ## Rules that must always hold
 1. A site is never called safe if the lander could rest there, at any listed heading, tilted past the
@@ -19,6 +23,8 @@ None.
     reported is real.
 11. No missed site is farther from a rejected one than the worst miss is.
 12. Without `--onboard`, `--scale` and `--chosen`, every answer but the help is as it was before them.
+13. The same ground gets the same answer, whichever unit it's written in.
+14. Without `--height-unit`, every answer but the help is as it was before it.
 
 ## Other rules
 - A cell is under the belly if the outline covers or touches its square, even at one corner.
@@ -39,6 +45,10 @@ None.
 - A terrain's lines end in LF or CR LF. Any other line break inside a line (CR, form feed, vertical
   tab, U+0085, U+2028 or U+2029) is refused, even in a comment, since it could join two rows or hide one.
 - Leading zeros don't count toward `--no-data`'s 18 digits. A number that no cell has changes nothing.
+- `--height-unit 1` allows a point, like any other N. Zeros count toward the nine digits after it, even
+  in a no-data number.
+- With `--height-unit`, a value matches `--no-data` only if it's exactly that number, so `-9999.5` is a
+  height, and `-0.0` matches 0.
 - Every terrain row has to be as long as the first.
 - The cell under the lander's center matters only if a foot or the belly is over it.
 - Only the feet and the belly meet the ground. A foot is one cell, and the legs aren't checked.
