@@ -44,12 +44,12 @@ Options is cli.Cli {
 data BadInput { message: Text }
 data Answer { text: Text, is_safe: Bool }
 
-fn read_terrain(file: cli.FileOrDash, no_data: Set<Int>) -> terrain.Terrain {
+fn read_terrain(file: cli.FileOrDash, notation: terrain.Notation) -> terrain.Terrain {
   source = io.reader_or_stdin(file.path()).read_all() catch e {
     fail BadInput { message: e.unquoted() }
   }
 
-  terrain.parse(source, no_data) catch e { fail BadInput { message: "{file.text()}: {e}" } }
+  terrain.parse(source, notation) catch e { fail BadInput { message: "{file.text()}: {e}" } }
 }
 
 fn read_lander(file: cli.File) -> lander.Lander {
@@ -132,7 +132,8 @@ fn answer_for_onboard(
 
 fn run(options: Options) -> Answer {
   craft = read_lander(options.lander)
-  ground = read_terrain(options.terrain, Set.of(options.no_data.map(number => Int(number))))
+  no_data = Set.of(options.no_data.map(number => Int(number)))
+  ground = read_terrain(options.terrain, terrain.Notation { no_data })
   if options.onboard is some(file) {
     answer_for_onboard(
       ground,

@@ -16,6 +16,11 @@ pub fn Terrain.height_at(self, x: Int, y: Int) -> Height? {
   if cell == unknown { none } else { Int(cell) }
 }
 
+// What the numbers in a file stand for.
+pub data Notation {
+  no_data: Set<Int> = Set(),  // These are read as ?, even if they're outside the range of heights.
+}
+
 // Lines and a line's values are counted from 1.
 pub type ParseError =
   | no_rows
@@ -48,26 +53,26 @@ fn has_line_break(content: [u8]) -> Bool {
     or content.contains("\u{2029}")
 }
 
-fn parse_cell(word: [u8], no_data: Set<Int>) -> Cell? {
-  claim (result is not none) == terrain_format.is_cell(word, no_data)
-  claim if result is some(cell) { terrain_format.spells(word, cell, no_data) }
+fn parse_cell(word: [u8], notation: Notation) -> Cell? {
+  claim (result is not none) == terrain_format.is_cell(word, notation)
+  claim if result is some(cell) { terrain_format.spells(word, cell, notation) }
 
   if word == "?".bytes { return unknown }
   number = try word.to_int()
-  if no_data.has(number) { return unknown }
+  if notation.no_data.has(number) { return unknown }
   height = try Height.of(number)
   i32(height)
 }
 
-fn parse_row(content: [u8], line_number: Int, no_data: Set<Int>) -> List<Cell> {
-  claim succeeds == every word in content.word_list() { terrain_format.is_cell(word, no_data) }
+fn parse_row(content: [u8], line_number: Int, notation: Notation) -> List<Cell> {
+  claim succeeds == every word in content.word_list() { terrain_format.is_cell(word, notation) }
   claim if succeeds {
-    terrain_format.spells_row(content.word_list(), result, no_data)
+    terrain_format.spells_row(content.word_list(), result, notation)
   }
 
   var row = List<Cell>()
   for word in content.words() {
-    cell = parse_cell(word, no_data) else {
+    cell = parse_cell(word, notation) else {
       if content.starts_with("#") { fail ParseError.stray_hash(line: line_number) }
       fail ParseError.bad_height(line: line_number, value: row.size + 1)
     }
@@ -83,21 +88,20 @@ fn is_comment(content: [u8]) -> Bool {
   content.starts_with("#") and (content.size == 1 or content[1].is_space())
 }
 
-// Blank lines and comments are skipped. A number in `no_data` is read as ?, even if it's outside
-// the range of heights.
-pub fn parse(source: [u8], no_data: Set<Int> = Set()) -> Terrain {
-  claim succeeds == terrain_format.is_well_formed(source, no_data)
+// Blank lines and comments are skipped.
+pub fn parse(source: [u8], notation: Notation = Notation {}) -> Terrain {
+  claim succeeds == terrain_format.is_well_formed(source, notation)
   claim if succeeds {
-    terrain_format.spells_rows(terrain_format.lines_of(source), result.rows, no_data)
+    terrain_format.spells_rows(terrain_format.lines_of(source), result.rows, notation)
   }
 
   spec lines = terrain_format.lines_of(source)
   var rows = List<List<Cell>>(), width: Size = 0, line_number = 0
   for line in (source.strip_prefix("\u{feff}") else source).split('\n') {
     invariant 0 <= line_number <= lines.size and _rest.remaining() == lines[line_number..]
-    invariant terrain_format.spells_rows(lines[..line_number], rows, no_data)
+    invariant terrain_format.spells_rows(lines[..line_number], rows, notation)
     invariant every done in lines[..line_number] {
-      terrain_format.is_good_line(done, width, no_data)
+      terrain_format.is_good_line(done, width, notation)
     }
 
     line_number += 1
@@ -105,7 +109,7 @@ pub fn parse(source: [u8], no_data: Set<Int> = Set()) -> Terrain {
     if has_line_break(content) { fail ParseError.stray_line_break(line: line_number) }
     if content.is_empty() or is_comment(content) { continue }
 
-    row = parse_row(content, line_number, no_data)
+    row = parse_row(content, line_number, notation)
     if rows.is_empty() { width = row.size }
     if row.size != width {
       fail ParseError.uneven_row(line: line_number, found: row.size, expected: width)
