@@ -1,4 +1,4 @@
-// The height grid, and its file: a line for each row, with a whole number or ? for each cell.
+// The height grid, and its file: a line for each row, with a number or ? for each cell.
 import ./geometry { Height, max_height }
 import ./terrain_format
 
@@ -16,9 +16,13 @@ pub fn Terrain.height_at(self, x: Int, y: Int) -> Height? {
   if cell == unknown { none } else { Int(cell) }
 }
 
+// How many of the lander's units make one of the terrain's.
+pub type HeightUnit = Int where 1 <= it <= 1_000_000
+
 // What the numbers in a file stand for.
 pub data Notation {
   no_data: Set<Int> = Set(),  // These are read as ?, even if they're outside the range of heights.
+  unit: HeightUnit? = none,   // With any unit, even 1, a number may have a point.
 }
 
 // Lines and a line's values are counted from 1.
@@ -27,6 +31,7 @@ pub type ParseError =
   | stray_line_break(line: Int)
   | stray_hash(line: Int)
   | bad_height(line: Int, value: Int)
+  | bad_height_in_unit(line: Int, value: Int, unit: HeightUnit)
   | uneven_row(line: Int, found: Int, expected: Int)
 
 pub ParseError is Shown {
@@ -36,6 +41,7 @@ pub ParseError is Shown {
       :stray_line_break(line) => "line {line}: has a carriage return or another line break inside it; end each line with LF or CR LF"
       :stray_hash(line) => "line {line}: begins with neither a height nor a comment; write ? for unknown ground, or a space after a comment's #"
       :bad_height(line, value) => "line {line}, value {value}: expected ? or a whole number from {-max_height} to {max_height}"
+      :bad_height_in_unit(line, value, unit) => "line {line}, value {value}: expected ? or a number in digits, with 1 to 9 of them after any point, that gives a whole number from {-max_height} to {max_height} when multiplied by {unit}"
       :uneven_row(line, found, expected) =>
         "line {line}: this row's length is {found}, but the first row's is {expected}"
     }
@@ -53,11 +59,41 @@ fn has_line_break(content: [u8]) -> Bool {
     or content.contains("\u{2029}")
 }
 
+const billion = 1_000_000_000
+
+// Both parts have the number's sign, so -1.5 is -1 and -500,000,000 billionths.
+data Number { whole: Int, billionths: Billionths }
+type Billionths = Int where -billion < it < billion
+
+fn parse_number(word: [u8]) -> Number? {
+  (before_point, after_point) = word.cut('.')
+  whole = try before_point.to_int()
+  digits = after_point else return Number { whole, billionths: 0 }
+  if digits.size > 9 { return none }
+  fraction = (try digits.parse_digits(10)) * 10.pow(9 - digits.size)
+
+  // The sign comes from the text, since the whole part of -0.5 has none.
+  Number { whole, billionths: if word.starts_with("-") { -fraction } else { fraction } }
+}
+
+// Returns none unless the product is exactly a height. Rounding either way could hide a hazard.
+fn Number.times(self, unit: HeightUnit) -> Height? {
+  whole = try Height.of(@whole)  // No unit brings a larger one back into range.
+  if @billionths * unit % billion != 0 { return none }
+  Height.of(whole * unit + @billionths * unit / billion)
+}
+
 fn parse_cell(word: [u8], notation: Notation) -> Cell? {
   claim (result is not none) == terrain_format.is_cell(word, notation)
   claim if result is some(cell) { terrain_format.spells(word, cell, notation) }
 
   if word == "?".bytes { return unknown }
+  if notation.unit is some(unit) {
+    number = try parse_number(word)
+    if number.billionths == 0 and notation.no_data.has(number.whole) { return unknown }
+    return i32(try number.times(unit))
+  }
+
   number = try word.to_int()
   if notation.no_data.has(number) { return unknown }
   height = try Height.of(number)
@@ -74,7 +110,9 @@ fn parse_row(content: [u8], line_number: Int, notation: Notation) -> List<Cell> 
   for word in content.words() {
     cell = parse_cell(word, notation) else {
       if content.starts_with("#") { fail ParseError.stray_hash(line: line_number) }
-      fail ParseError.bad_height(line: line_number, value: row.size + 1)
+      value = row.size + 1
+      unit = notation.unit else fail ParseError.bad_height(line: line_number, value: value)
+      fail ParseError.bad_height_in_unit(line: line_number, value: value, unit: unit)
     }
 
     row.push(cell)

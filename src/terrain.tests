@@ -95,13 +95,14 @@ fn word_for(height: Height?) -> Text {
 
 type Reading = heights(List<List<Int?>>) | mistake(line: Int) | nothing
 
-fn reading_of(source: [u8]) -> Reading {
-  terrain = parse(source) catch e {
+fn reading_of(source: [u8], notation: Notation = Notation {}) -> Reading {
+  terrain = parse(source, notation) catch e {
     return match e {
       :no_rows => :nothing
       :stray_line_break(line)
         | :stray_hash(line)
         | :bad_height(line, _)
+        | :bad_height_in_unit(line, _, _)
         | :uneven_row(line, _, _) => :mistake(line)
     }
   }
@@ -114,15 +115,32 @@ fn reading_of(source: [u8]) -> Reading {
   )
 }
 
+// Multiplies as on paper: all the digits by the unit, and then the point goes back in.
+fn model_size(unsigned: [u8], unit: HeightUnit?) -> Int? {
+  parts = unsigned.split_where(byte => byte == '.')
+  if parts.size > (if unit is none { 1 } else { 2 }) { return none }
+  if parts.any(part => part.is_empty() or not part.all(byte => byte.is_digit())) { return none }
+  places = if parts.size == 2 { parts[1].size } else { 0 }
+  if places > 9 { return none }
+
+  var product = try (try unsigned.replace(".", "").parse_digits(10)).checked_mul(unit else 1)
+  for _ in 0..places {
+    if product % 10 != 0 { return none }
+    product /= 10
+  }
+
+  product
+}
+
 // Returns none if a line isn't a row of heights, with only spaces and tabs between them.
-fn model_row(line: [u8]) -> List<Int?>? {
+fn model_row(line: [u8], unit: HeightUnit?) -> List<Int?>? {
   var row = List<Int?>()
   for word in line.split_where(byte => byte is ' ' | '\t') {
     match word {
       [] => {}
       ['?'] => row.push(none)
       else => {
-        size = try (if word[0] is '+' | '-' { word[1..] } else { word }).parse_digits(10)
+        size = try model_size(if word[0] is '+' | '-' { word[1..] } else { word }, unit)
         if size > 1_000_000_000 { return none }
         row.push(if word[0] == '-' { -Int(size) } else { Int(size) })
       }
@@ -133,13 +151,13 @@ fn model_row(line: [u8]) -> List<Int?>? {
 }
 
 // Reads a file as README.md and NOTES.md describe it.
-fn model_reading(source: [u8]) -> Reading {
+fn model_reading(source: [u8], unit: HeightUnit? = none) -> Reading {
   var rows = List<List<Int?>>()
   for index, whole in source.split_where(byte => byte == '\n') {
     line = whole.trim()
     is_comment = line.split_where(byte => byte is ' ' | '\t').first() == "#".bytes
     if line.is_empty() or (is_comment and not line.any(byte => byte is 11..=13)) { continue }
-    row = model_row(line) else return :mistake(index + 1)
+    row = model_row(line, unit) else return :mistake(index + 1)
     if rows.any(other => other.size != row.size) { return :mistake(index + 1) }
     rows.push(row)
   }
@@ -171,5 +189,95 @@ test "a byte that has no place in a terrain never changes the map" {
     var damaged = copy survey.bytes
     damaged[position] = u8(byte)
     expect reading_of(damaged) is :mistake(_) or reading_of(damaged) == reading_of(survey)
+  }
+}
+
+test "a height is multiplied by its unit, exactly" {
+  (word, unit, height) = each(
+    ("2", 1000, 2000),
+    ("-0.045", 1000, -45),
+    ("-0.045000", 1000, -45),
+    ("-1.045", 1000, -1045),
+    ("+01.0010", 1000, 1001),
+    ("1.042000000", 1000, 1042),
+    ("-0.000", 1000, 0),
+    ("-1.91", 500, -955),
+    ("45.0", 1, 45),
+    ("0.001953125", 512, 1),
+    ("0000000000000000000000001.5", 2, 3),
+    ("1000000", 1000, 1_000_000_000),
+    ("-1000000000.000000000", 1, -1_000_000_000),
+    ("999.999999", 1_000_000, 999_999_999),
+  )
+
+  expect reading_of("{word} ?", Notation { unit }) == :heights([[height, none]])
+}
+
+test "with a unit, any other spelling is refused, with its place" {
+  word = each(
+    ".5",
+    "-.5",
+    "5.",
+    ".",
+    "4,5",
+    "4.5e-2",
+    "1e3",
+    "1.2.3",
+    "1.-5",
+    "1.+5",
+    "+-1.5",
+    "1_000.5",
+    "1.0000000000",
+    "?.0",
+    "nan",
+  )
+
+  expect parse("# note\n1 2\n3 {word}\n", Notation {
+    unit: 1000,
+  }) fails ParseError.bad_height_in_unit(line: 3, value: 2, unit: 1000)
+}
+
+// One below the lowest height is how a Cell says that it's unknown.
+test "the limit applies after multiplying" {
+  (size, unit) = each(
+    ("1000000.001", 1000),
+    ("1000001", 1000),
+    ("1000000001.0", 1),
+    ("1000.000001", 1_000_000),
+    ("18446744073710", 1_000_000),
+    ("9223372036854775807.5", 2),
+    ("99999999999999999999.0", 1),
+  )
+
+  expect reading_of(each("", "-") + size, Notation { unit }) == :mistake(1)
+}
+
+test "a height that doesn't multiply to a whole number is refused, and never rounded" {
+  (size, unit) = each(("0.0455", 1000), ("0.5", 1), ("0.333333333", 3), ("0.000000001", 1_000_000))
+  expect reading_of(each("", "-") + size, Notation { unit }) == :mistake(1)
+}
+
+test "a no-data number is compared before multiplying, however large it is" {
+  notation = Notation { no_data: Set.of([-9999, 0, 999_999_999_999_999_999]), unit: 1000 }
+  expect reading_of("-9999 -09999.000 -0.0 999999999999999999.000000000", notation)
+    == :heights([[none, none, none, none]])
+  expect reading_of("-9.999 -9999.5 9999.0 -0.001", notation)
+    == :heights([[-9999, -9_999_500, 9_999_000, -1]])
+  expect reading_of(each("999999999999999999.5", "-9999.0000000000", "-9999."), notation)
+    == :mistake(1)
+}
+
+test "without a unit, even a no-data number can't have a point" {
+  expect parse("-9999.0", Notation { no_data: Set.of([-9999]) }) fails ParseError.bad_height(
+    line: 1,
+    value: 1,
+  )
+}
+
+test "a damaged file with a unit is read as it stands, or refused at its first mistake" {
+  survey = "-0.045 +12.5 ?\n999999.875 3 0.125000000\n"
+  unit = each(1000, 200)
+  for damaged in damage.copies_damaged_at(survey, each(0..survey.size)) {
+    expect reading_of(damaged, Notation { unit }) == model_reading(damaged, unit)
   }
 }

@@ -15,13 +15,38 @@ pub spec fn is_row(line: [u8]) -> Bool { line.trim().size > 0 and not is_comment
 
 pub spec fn words_of(line: [u8]) -> [List<u8>] { line.trim().word_list() }
 
+const billion = 1_000_000_000
+
+// The word's number, in billionths. With a point, that's the whole number which is left when the
+// point is moved nine places to the right.
+pub spec fn billionths_of(word: [u8], allows_point: Bool) -> Int? {
+  (before, after) = word.cut('.')
+  digits = after else return (try parsed_int(word)) * billion
+  if not allows_point or parsed_int(before) is none or not 1 <= digits.size <= 9 { return none }
+  (try parsed_int(before + digits)) * 10.power(9 - digits.size)
+}
+
+// The word's number, in billionths of the terrain's unit.
+pub spec fn as_written(word: [u8], notation: Notation) -> Int? {
+  billionths_of(word, notation.unit is not none)
+}
+
+// The word's number, in billionths of the lander's unit.
+pub spec fn as_multiplied(word: [u8], notation: Notation) -> Int? {
+  (try as_written(word, notation)) * (notation.unit else 1)
+}
+
 // The word is ?, or any way to write one of the no-data numbers.
 pub spec fn is_gap(word: [u8], notation: Notation) -> Bool {
-  word == "?".bytes or any number in notation.no_data { parsed_int(word) == number }
+  word == "?".bytes
+    or any number in notation.no_data { as_written(word, notation) == number * billion }
 }
 
 pub spec fn is_cell(word: [u8], notation: Notation) -> Bool {
-  is_gap(word, notation) or (parsed_int(word) is some(n) and -1_000_000_000 <= n <= 1_000_000_000)
+  is_gap(word, notation)
+    or (as_multiplied(word, notation) is some(n)
+      and n % billion == 0
+      and -billion <= n / billion <= billion)
 }
 
 // Besides LF, these are all the characters after which Unicode says that a line has to end.
@@ -49,12 +74,13 @@ pub spec fn is_well_formed(source: [u8], notation: Notation) -> Bool {
   }
 }
 
-// A gap is never read as a height, and nothing else is read as unknown ground.
+// A gap is never read as a height, and nothing else is read as unknown ground, and nothing is
+// rounded.
 pub spec fn spells(word: [u8], cell: Cell, notation: Notation) -> Bool {
   if is_gap(word, notation) {
     cell == terrain.unknown
   } else {
-    cell != terrain.unknown and parsed_int(word) == Int(cell)
+    cell != terrain.unknown and as_multiplied(word, notation) == Int(cell) * billion
   }
 }
 
