@@ -46,7 +46,7 @@
   tab, U+0085, U+2028 or U+2029) is refused, even in a comment, since it could join two rows or hide one.
 - Leading zeros don't count toward `--no-data`'s 18 digits. A number that no cell has changes nothing.
 - `--height-unit 1` allows a point, like any other N. Zeros count toward the nine digits after it, even
-  in a no-data number.
+  in a no-data number. If the option is repeated, the last one counts.
 - With `--height-unit`, a value matches `--no-data` only if it's exactly that number, so `-9999.5` is a
   height, and `-0.0` matches 0.
 - Every terrain row has to be as long as the first.
@@ -64,4 +64,5 @@
 - An onboard file that is empty, or begins with an empty line, has the wrong size.
 - `--onboard` needs a file, and doesn't take `-`. `--scale 1` without it is refused like any other K.
 - A chosen site that's safe doesn't fail the comparison, even if the onboard map rejects it.
-- The hint after an unknown option counts as help, so `--sca` suggests `--scale`.
+- The hint after an unknown option counts as help, so `--sca` suggests `--scale`, and `--he`, which
+  begins two options, suggests neither.

@@ -160,15 +160,28 @@ unnoticed, and can make an unsafe site look safe:
   follows a comment that lost its newline.
 - Tabs are only spacing, so a spreadsheet's empty cell isn't unknown ground. A row of them is lost.
   If each row has the same number of them, the heights after them shift to the left.
-- A changed digit or sign is just another height.
+- A changed digit or sign is just another height. With `--height-unit`, so is a lost or moved point.
 
 If your grid marks its gaps with a number, name it, as in `--no-data -9999`. Every cell with that value
 is then unknown, just as if it were `?`, however it's spelled, so `-09999` matches too. The number is
 whole, with up to 18 digits and perhaps a sign, and may be outside the range of heights. Repeat the
 option for several numbers. Without it no number is special, and a gap full of -9999 is level ground.
 
-**The lander** is JSON, as in [examples/lander.json](examples/lander.json). Lengths are in the same
-unit as the heights. An offset is `[x, y]` in cells from the lander's center, with y down the map.
+Heights are whole numbers in the lander's unit, unless you give `--height-unit N`. That says that one
+unit in the terrain is N of the lander's, for a whole N from 1 to 1,000,000. So a survey in meters and a
+lander in millimeters need `--height-unit 1000`, and one in half-meter steps needs 500. It works for the
+map, `--site` and `--onboard`.
+- A height may then have a point, with at least one digit before it and one to nine after it. `.5`,
+  `5.`, `4,5` and `4.5e-2` are refused.
+- Each height is multiplied by N, and has to give a whole number that's at most a billion either way.
+  With 1,000, `2` is 2000, and both `-0.045` and `-0.045000` are -45. Nothing is rounded, so `0.0455` is
+  refused. For such a survey, write the lander's file in tenths of a millimeter, and give 10000.
+- `--no-data` is compared with the value in the file, before multiplying. `--no-data -9999` matches
+  `-9999.000`, but never `-9.999`.
+- The lander's file isn't multiplied, and `--site` shows its working in the lander's unit.
+
+**The lander** is JSON, as in [examples/lander.json](examples/lander.json). Its lengths are all in one
+unit. An offset is `[x, y]` in cells from the lander's center, with y down the map.
 
 | Field | Meaning |
 |-|-|

@@ -17,13 +17,14 @@ import ./terrain
 // Maps where a four-legged lander can rest safely. Exits with 0 if a site is safe, 1 if none is,
 // and 2 for bad input. With --onboard, 1 means that an unsafe site was accepted or chosen.
 data Options {
-  terrain: cli.FileOrDash,  // rows of whole-number heights, with ? for unknown
-  lander: cli.File,         // the feet, belly and limits, in JSON
-  site: safety.Site?,       // explain this site's verdict, in place of the map
-  no_data: List<NoData>,    // read this number in the terrain as ?
-  onboard: cli.File?,       // score this onboard hazard map, in place of the map
-  scale: onboard.Scale?,    // each onboard cell covers K by K sites, or just one if left out
-  chosen: safety.Site?,     // the site that the onboard software picked, in terrain cells
+  terrain: cli.FileOrDash,  // rows of heights, with ? for unknown
+  lander: cli.File,  // the feet, belly and limits, in JSON
+  site: safety.Site?,  // explain this site's verdict, in place of the map
+  no_data: List<NoData>,  // read this number in the terrain as ?
+  height_unit: terrain.HeightUnit?,  // multiply each height by N, and allow a point, as in -1.045
+  onboard: cli.File?,  // score this onboard hazard map, in place of the map
+  scale: onboard.Scale?,  // each onboard cell covers K by K sites, or just one if left out
+  chosen: safety.Site?,  // the site that the onboard software picked, in terrain cells
 }
   where onboard is not none or scale is none, "--scale needs --onboard",
     onboard is not none or chosen is none, "--chosen needs --onboard",
@@ -36,6 +37,7 @@ Options is cli.Cli {
   lander as "LANDER",
   site as "--site X,Y",
   no_data as "--no-data N",
+  height_unit as "--height-unit N",
   onboard as "--onboard FILE",
   scale as "--scale K",
   chosen as "--chosen X,Y"
@@ -133,7 +135,7 @@ fn answer_for_onboard(
 fn run(options: Options) -> Answer {
   craft = read_lander(options.lander)
   no_data = Set.of(options.no_data.map(number => Int(number)))
-  ground = read_terrain(options.terrain, terrain.Notation { no_data })
+  ground = read_terrain(options.terrain, terrain.Notation { no_data, unit: options.height_unit })
   if options.onboard is some(file) {
     answer_for_onboard(
       ground,
