@@ -2,6 +2,8 @@
 import ./geometry { Height, max_height }
 import ./terrain_format
 
+part proofs/terrain
+
 // A height, or `unknown`. A large grid of optionals would take several times the memory.
 pub type Cell = i32 where unknown <= it <= max_height
 pub const unknown = -max_height - 1
@@ -62,11 +64,18 @@ fn has_line_break(content: [u8]) -> Bool {
 const billion = 1_000_000_000
 
 // Both parts have the number's sign, so -1.5 is -1 and -500,000,000 billionths.
-data Number { whole: Int, billionths: Billionths }
+data Number { whole: Int, billionths: Billionths } where whole.sign() * billionths.sign() >= 0
 type Billionths = Int where -billion < it < billion
 
 fn parse_number(word: [u8]) -> Number? {
+  spec written = terrain_format.billionths_of(word, true)
+  claim if result is some(number) { written == number.in_billionths() }
+
+  // Only a number that's far too large is given up on.
+  claim if result is none and written is some(n) { n.abs() > Int.max_value() * billion }
+
   (before_point, after_point) = word.cut('.')
+  proof if after_point is some(tail) { joined_number(before_point, tail) }
   whole = try before_point.to_int()
   digits = after_point else return Number { whole, billionths: 0 }
   if digits.size > 9 { return none }
@@ -78,6 +87,11 @@ fn parse_number(word: [u8]) -> Number? {
 
 // Returns none unless the product is exactly a height. Rounding either way could hide a hazard.
 fn Number.times(self, unit: HeightUnit) -> Height? {
+  spec product = @in_billionths() * unit
+  claim (result is not none)
+    == (product % billion == 0 and -billion <= product / billion <= billion)
+  claim if result is some(height) { height * billion == product }
+
   whole = try Height.of(@whole)  // No unit brings a larger one back into range.
   if @billionths * unit % billion != 0 { return none }
   Height.of(whole * unit + @billionths * unit / billion)
