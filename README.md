@@ -206,7 +206,11 @@ taken from 4 to 20 seconds on four cores, depending on the machine and the groun
 Proved, for every input:
 - **The terrain** is accepted exactly when it's well formed, with a no-data number allowed wherever `?`
   is. The grid then has every row, is unknown just where the file has `?` or a no-data number, and has
-  every other height as written. Passing the numbers from `--no-data` to the reader is only tested.
+  every other height as written, or with `--height-unit`, as exactly N times that. A height whose product
+  isn't whole or is past the limit is refused, and so is a point without the option. Passing the numbers
+  from `--no-data` and `--height-unit` to the reader is only tested.
+- **The same ground gives the same grid,** from any two accepted terrain files, whichever units they're
+  written in. That the printed answers are then the same is only tested.
 - **The lander** is accepted exactly when its JSON can be read, it has a heading, each heading has an
   outline and four different feet that aren't all in a line, no outline crosses or touches itself or
   lacks area, and no two headings rely on the top outline without `shared_belly`. It then has the file's

@@ -173,3 +173,11 @@ pub fn parse(source: [u8], notation: Notation = Notation {}) -> Terrain {
   if rows.is_empty() { fail ParseError.no_rows }
   Terrain { width, rows }
 }
+
+// The harm that must never happen: two surveys of the same ground give the checks different grids,
+// because of the units that they're written in.
+pub proof fn same_ground_gives_same_grid(a: [u8], in_a: Notation, b: [u8], in_b: Notation) {
+  require terrain_format.is_well_formed(a, in_a), terrain_format.is_well_formed(b, in_b)
+  require terrain_format.is_same_ground(a, in_a, b, in_b)
+  claim parse(a, in_a) == parse(b, in_b)
+}

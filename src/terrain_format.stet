@@ -94,3 +94,20 @@ pub spec fn spells_rows(lines: [List<u8>], rows: [List<Cell>], notation: Notatio
   written.size == rows.size
     and every y, row in rows { spells_row(words_of(written[y]), row, notation) }
 }
+
+// Both words are gaps, or neither is and they come to the same number of the lander's units.
+pub spec fn is_same_cell(a: [u8], in_a: Notation, b: [u8], in_b: Notation) -> Bool {
+  is_gap(a, in_a) == is_gap(b, in_b)
+    and (is_gap(a, in_a) or as_multiplied(a, in_a) == as_multiplied(b, in_b))
+}
+
+pub spec fn is_same_row(a: [List<u8>], in_a: Notation, b: [List<u8>], in_b: Notation) -> Bool {
+  a.size == b.size and every x, word in a { is_same_cell(word, in_a, b[x], in_b) }
+}
+
+pub spec fn is_same_ground(a: [u8], in_a: Notation, b: [u8], in_b: Notation) -> Bool {
+  rows_a = lines_of(a).filter(line => is_row(line))
+  rows_b = lines_of(b).filter(line => is_row(line))
+  rows_a.size == rows_b.size
+    and every y, row in rows_a { is_same_row(words_of(row), in_a, words_of(rows_b[y]), in_b) }
+}
