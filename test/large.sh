@@ -26,8 +26,13 @@ expect_line '?   97600 unknown ground under a foot or the belly'   # 1001 * 1001
 # On the diagonal, this is 272 from the unknown border and 192 * sqrt(2) from the rock's square.
 expect_line 'best site: 296,296'
 
-# That report, as an onboard map, is right about every site.
+# The same ground in meters, with all nine places, gets the same report.
 mv out saved
+sed 's/0 /0.000000000 /g; s/301 /0.301000000 /' field > meters
+"$PROGRAM" meters lander.json --height-unit 1000 > out
+cmp out saved
+
+# That report, as an onboard map, is right about every site.
 "$PROGRAM" field lander.json --onboard saved --chosen 296,296 > out
 expect_line 'x   98225 unsafe, and rejected'                       # 97600 + 625
 expect_line 'worst miss: none'
@@ -65,6 +70,12 @@ cat > widest.json <<END
 END
 "$PROGRAM" ramp widest.json > out
 expect_line 'best site: 1000,1000'
+
+# In the largest unit, the same ramp runs from -1000 to 1000.
+mv out saved
+sed 's/000000 /.0 /g' ramp > short-ramp
+"$PROGRAM" short-ramp widest.json --height-unit 1000000 > out
+cmp out saved
 
 sed 's/"rise": 1000000/"rise": 999999/' widest.json > stricter.json
 code=0
