@@ -39,6 +39,8 @@ proof fn four_feet_leave_one_plane(p: AnyPlane, q: AnyPlane, feet: [Foot; 4]) {
   // Whichever three feet p stands on, q stands on them too.
   if resting.stands_on(p, b, c, d) { three_feet_fix_a_plane(p, q, b, c, d) }
   if resting.stands_on(p, a, c, d) { three_feet_fix_a_plane(p, q, a, c, d) }
+
+  // The prover can do without this case too, but a reader needs all four.
   if resting.stands_on(p, a, b, d) { three_feet_fix_a_plane(p, q, a, b, d) }
 
   // The prover can do without this last case, but it completes the argument.

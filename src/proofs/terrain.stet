@@ -10,10 +10,7 @@ proof fn joined_digits(head: [u8], tail: [u8]) {
   claim value_of_digits(head + tail, 10)
     == value_of_digits(head, 10) * 10.power(tail.size) + value_of_digits(tail, 10)
 
-  if tail.size > 0 {
-    joined_digits(head, tail[..tail.size - 1])
-    prove (head + tail)[..head.size + tail.size - 1] == head + tail[..tail.size - 1]
-  }
+  if tail.size > 0 { joined_digits(head, tail[..tail.size - 1]) }
 }
 
 proof fn below_next_place(digits: [u8]) {
@@ -34,7 +31,6 @@ proof fn number_then_digits(head: [u8], tail: [u8]) {
   }
 
   sign_size = Int(head.starts_with("-") or head.starts_with("+"))
-  prove (head + tail)[sign_size..] == head[sign_size..] + tail
   joined_digits(head[sign_size..], tail)
 }
 
@@ -52,8 +48,6 @@ proof fn joined_number(head: [u8], tail: [u8]) {
 
   if parsed_int(head) is not none and 1 <= tail.size <= 9 {
     number_then_digits(head, tail)
-    power_of_sum(10, tail.size, 9 - tail.size)
-    prove 10.power(9) == billion
     if are_digits(tail) { below_next_place(tail) }
   }
 }
