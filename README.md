@@ -203,36 +203,34 @@ way. The grid can be any size. A million sites, with 12 headings and 700 cells u
 taken from 4 to 20 seconds on four cores, depending on the machine and the ground.
 
 ## What's proved, and what's tested
+The proofs take the files at their word. They can't tell that a survey was damaged or is in another unit,
+or that an outline isn't the real belly's (see [The input](#the-input)).
+
 Proved, for every input:
-- **The terrain** is accepted exactly when it's well formed, with a no-data number allowed wherever `?`
-  is. The grid then has every row, is unknown just where the file has `?` or a no-data number, and has
-  every other height as written, or with `--height-unit`, as exactly N times that. A height whose product
-  isn't whole or is past the limit is refused, and so is a point without the option. Passing the numbers
-  from `--no-data` and `--height-unit` to the reader is only tested.
-- **The same ground gives the same grid,** from any two accepted terrain files, whichever units they're
-  written in. That the printed answers are then the same is only tested.
-- **The lander** is accepted exactly when its JSON can be read, it has a heading, each heading has an
-  outline and four different feet that aren't all in a line, no outline crosses or touches itself or
-  lacks area, and no two headings rely on the top outline without `shared_belly`. It then has the file's
-  limits, headings and feet. This starts from what Stet's JSON library returns.
-- **The belly's cells** are exactly those in which some point of the square is on or inside the
-  heading's outline. Inside means that a ray from the point crosses the outline an odd number of times.
-- **A site's verdict** is `?` exactly when, at some heading, the ground under a foot or one of the
-  belly's cells is unknown or off the map. Otherwise it names tilt exactly when some resting plane at
-  some heading is steeper than the limit, and clearance exactly when one leaves too little room over
-  the center of one of the belly's cells. If neither, it's safe. This speaks of every plane that can
-  rest on the feet, not just the ones that the code finds.
-- **No site passes for want of something to check.** A lander has a heading, each heading has a cell
-  under its belly, and its feet always have a resting plane on known ground.
+- **The terrain** is accepted exactly when it follows the rules above and in NOTES.md, and all of its rows
+  are read, in order. A cell is unknown exactly when the file has `?` or a no-data number there. Any other
+  cell has the height that's written, times N with `--height-unit`, and is never rounded.
+- **The same ground gives the same heights,** whichever unit an accepted terrain is written in.
+- **The lander,** once its JSON is read, keeps the file's limits, headings and feet. It's accepted exactly
+  when all of these hold:
+  - It has a heading, and each has an outline and four different feet that aren't all in a line.
+  - Every outline has some area, and doesn't cross or touch itself.
+  - At most one heading relies on the top outline, unless `shared_belly` is `true`.
+- **The belly's cells** are exactly those whose squares the heading's outline covers or touches.
+- **A site's verdict** covers every heading, and every plane that rests on three feet without burying the
+  fourth. It's `?` exactly when a foot or one of the belly's cells is on unknown ground or off the map.
+  Otherwise it names tilt exactly when some plane is too steep, and clearance exactly when some plane
+  leaves too little room over the center of one of the belly's cells. If neither, it's safe.
+- **No site passes because there was nothing to check.** There's always a heading, a cell under the belly
+  and, on known ground, a plane to rest on.
 - **The best site** is safe, its nearest unsafe cell and distance are true, and no site is farther
-  from its own nearest unsafe cell. Both kinds of tie are broken as described above. There is no best
-  site only when none is safe.
-- **`--site`'s working** at a heading reports unknown ground exactly when there is some. Otherwise each
-  of its planes is a way to rest, and one fails on tilt, or on clearance, exactly when the lander can
-  fail that way at that heading. So it gives the verdict's reasons, though `?` at one heading outranks
-  a failure at another. This stops before the working is turned into text.
-- **An onboard file** is accepted exactly when the lines before its first empty one have the right size
-  and only the six characters. A site is then accepted exactly when its cell is a `.`.
+  from its own nearest unsafe cell. Ties are broken as described above. There is no best site only when
+  none is safe.
+- **`--site`'s working** finds unknown ground at a heading exactly when there is some. Otherwise each of
+  its planes is a real way to rest, and it finds too much tilt, or too little clearance, exactly when the
+  lander can fail that way at that heading.
+- **An onboard file** is accepted exactly when its map has the right size and only `.`, `X`, `T`, `C`, `B`
+  and `?`. A site is then accepted exactly when its cell is a `.`.
 - **The comparison** gives every site the one mark that's true of it, so every miss and false alarm is
   real, and none is left out. It passes exactly when no unsafe site is accepted or chosen.
 - **The worst miss** is a missed site, its reason and distance are true, and no missed site is farther
@@ -242,11 +240,13 @@ Proved, for every input:
   running time isn't proved.
 
 Only tested:
-- The command line, passing the files and results from one step to the next, and the exit codes.
-- Printing the map, the legend, the best site, the comparison and the working. That includes the
-  legend's counts, the working's formulas and rounded figures, and which foot or cell each line names.
-- Reading JSON, including that a missing `shared_belly` is `false`, the ranges of the lander's numbers,
-  and the place and wording of each refusal.
+- The command line, and passing the options, files and results from one step to the next. That includes
+  the numbers from `--no-data`, `--height-unit` and `--scale`.
+- The exit codes, and all that's printed, since the proofs stop before an answer becomes text. That
+  includes the maps' symbols, the legend's counts, the working's formulas and rounded figures, which foot
+  or cell each line names, and the place and wording of each refusal.
+- Reading the lander's JSON, including the ranges of its numbers, refusing an unknown or repeated field,
+  and that a missing `shared_belly` is `false`.
 
 The tests compare the whole printed report, the whole comparison and the whole of `--site`'s working with
 slow, independent models on random cases, the last also with numbers at the ends of their ranges. Another
