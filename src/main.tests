@@ -942,3 +942,33 @@ test "the same ground gets the same answer, whichever unit it's written in" (see
     }
   })
 }
+
+test "a gap that's marked with a fraction can be named, and isn't the best site" with scenarios {
+  expected = """
+    ????????????
+    ??????.....?
+    ??????.....?
+    ??????....??
+    ????????????
+
+    . 14 safe
+    T  0 too much tilt
+    C  0 too little clearance
+    B  0 too much tilt and too little clearance
+    ? 46 unknown ground under a foot or the belly
+
+    best site: 7,2
+    nearest unsafe cell: 5,2 (squared distance 4)
+
+    """
+
+  row = "-9999.9 ".repeat(5) + "-9999 ".repeat(6)
+  survey = row.replace_first("-9999.9", "-09999.900")
+    + "-9999\n"
+    + "{row}-9999\n".repeat(3)
+    + "{row}-999.9995\n"
+  with_tool(() => {
+    expect run_on_survey(survey, "--no-data -9999.9 --height-unit 1000 --no-data -999.99950")
+      == CommandResult { stdout: expected }
+  })
+}
