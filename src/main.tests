@@ -903,16 +903,27 @@ test "a missing or bad --height-unit is refused by name" with scenarios {
   })
 }
 
-// Writes a height in a unit that divides a billion, with any number of its trailing zeros.
-fn in_unit(height: Int, unit: Int, edit rng: random.Rng) -> Text {
-  billionths = height.abs() * (1_000_000_000 / unit)
-  var text = "{billionths / 1_000_000_000}.{(billionths % 1_000_000_000).zero_pad(9)}"
+// Any number that a terrain with a unit can hold, as a height or to mark a gap.
+data Numeral { is_negative: Bool, whole: Whole, billionths: Fraction }
+type Whole = Int where 0 <= it <= 999_999_999_999_999_999
+type Fraction = Int where 0 <= it <= 999_999_999
+
+// Writes the number with up to two leading zeros, and any number of its trailing ones.
+fn Numeral.spelled(self, edit rng: random.Rng) -> Text {
+  var text = "{@whole}.{@billionths.zero_pad(9)}"
   for _ in 0..rng.below(12) {
     if text.has('.') and (text.ends_with("0") or text.ends_with(".")) { _ = text.pop() }
   }
 
-  sign = if height < 0 { "-" } else { ["", "+"][rng.below(2)] }
+  sign = if @is_negative { "-" } else { ["", "+"][rng.below(2)] }
   "{sign}{"0".repeat(rng.below(3))}{text.trim_suffix(".")}"
+}
+
+// Writes a height in a unit that divides a billion.
+fn in_unit(height: Int, unit: Int, edit rng: random.Rng) -> Text {
+  size = height.abs() * (1_000_000_000 / unit)
+  (whole, billionths) = (size / 1_000_000_000, size % 1_000_000_000)
+  Numeral { is_negative: height < 0, whole, billionths }.spelled(edit rng)
 }
 
 test "the same ground gets the same answer, whichever unit it's written in" (seed: u64)
@@ -970,5 +981,41 @@ test "a gap that's marked with a fraction can be named, and isn't the best site"
   with_tool(() => {
     expect run_on_survey(survey, "--no-data -9999.9 --height-unit 1000 --no-data -999.99950")
       == CommandResult { stdout: expected }
+  })
+}
+
+fn Numeral.value(self) -> i128 {
+  size = i128(@whole) * 1_000_000_000 + @billionths
+  if @is_negative { -size } else { size }
+}
+
+// A number that isn't the marker has to be read, or refused, just as it is without --no-data.
+test "whatever number marks a gap can be named, and matches no other" (
+  drawn: Numeral,
+  places: u8,
+  seed: u64,
+) with scenarios {
+  var rng = random.new(seed)
+  last_place = 10.pow(Int(places) % 10)
+  marker = Numeral { ..drawn, billionths: drawn.billionths / last_place * last_place }
+  neighbors = [
+    marker,
+    Numeral { ..marker, is_negative: not marker.is_negative },
+    Numeral { ..marker, whole: marker.whole / 10 },
+    Numeral { ..marker, billionths: 0 },
+    Numeral { ..marker, billionths: marker.billionths / 10 },
+    Numeral { ..marker, billionths: (marker.billionths + 1) % 1_000_000_000 },
+  ]
+
+  unit = "--height-unit {10.pow(rng.below(7))}"
+  named = "--no-data {marker.spelled(edit rng)}"
+  options = if rng.below(2) == 0 { "{unit} {named}" } else { "{named} {unit}" }
+  with_tool(() => {
+    for number in neighbors {
+      word = number.spelled(edit rng)
+      by_hand = if number.value() == marker.value() { "?" } else { word }
+      expect run_on_survey(survey_of(3, 3, "0", [(1, 1, word)]), options)
+        == run_on_survey(survey_of(3, 3, "0", [(1, 1, by_hand)]), unit)
+    }
   })
 }
