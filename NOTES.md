@@ -1,11 +1,7 @@
 # Notes
 
 ## Open questions about the spec
-- **What should `--height-unit` do with a height that doesn't multiply to a whole number,** such as
-  `0.0455` with an N of 1,000? The ticket takes it that the product is whole. Such a height is refused,
-  with its place, since rounding it would break rule 4. No direction is safe either: raising a cell
-  under a foot can hide a rock or a slope, and so can lowering one under the belly. A finer survey
-  needs the lander's file in a finer unit, and a larger N.
+None.
 
 ## Rules that must always hold
 1. A site is never called safe if the lander could rest there, at any listed heading, tilted past the
@@ -18,7 +14,8 @@
 6. The best site is safe, and no site is farther from its nearest unsafe cell.
 7. A malformed or senseless input is refused with the place of the mistake, and never becomes a map.
 8. No outline stands for two headings unless the lander's file says that it may.
-9. With `--no-data`, the answer is exactly the one for a terrain with `?` in those cells.
+9. With `--no-data`, the answer is exactly the one for a terrain with `?` in those cells. So a gap
+   that's named is never under a safe site's feet or belly.
 10. An onboard map never passes if it accepts an unsafe site, and every miss and false alarm that's
     reported is real.
 11. No missed site is farther from a rejected one than the worst miss is.
@@ -47,8 +44,9 @@
 - Leading zeros don't count toward `--no-data`'s 18 digits. A number that no cell has changes nothing.
 - `--height-unit 1` allows a point, like any other N. Zeros count toward the nine digits after it, even
   in a no-data number. If the option is repeated, the last one counts.
-- With `--height-unit`, a value matches `--no-data` only if it's exactly that number, so `-9999.5` is a
-  height, and `-0.0` matches 0.
+- A height that doesn't multiply to a whole number is refused with its place, unless it's a no-data
+  number. Rounding it either way could hide a rock or a slope.
+- `-0.0` and 0 are the same no-data number. Without `--height-unit`, even `--no-data -9999.0` is refused.
 - Every terrain row has to be as long as the first.
 - The cell under the lander's center matters only if a foot or the belly is over it.
 - Only the feet and the belly meet the ground. A foot is one cell, and the legs aren't checked.

@@ -163,9 +163,10 @@ unnoticed, and can make an unsafe site look safe:
 - A changed digit or sign is just another height. With `--height-unit`, so is a lost or moved point.
 
 If your grid marks its gaps with a number, name it, as in `--no-data -9999`. Every cell with that value
-is then unknown, just as if it were `?`, however it's spelled, so `-09999` matches too. The number is
-whole, with up to 18 digits and perhaps a sign, and may be outside the range of heights. Repeat the
-option for several numbers. Without it no number is special, and a gap full of -9999 is level ground.
+is then unknown, just as if it were `?`, however it's spelled, so `-09999` matches too. The number has up
+to 18 digits and perhaps a sign, and may be outside the range of heights. It's whole, unless you give
+`--height-unit`. Repeat the option for several numbers. Without it no number is special, and a gap full
+of -9999 is level ground.
 
 Heights are whole numbers in the lander's unit, unless you give `--height-unit N`. That says that one
 unit in the terrain is N of the lander's, for a whole N from 1 to 1,000,000. So a survey in meters and a
@@ -178,6 +179,9 @@ map, `--site` and `--onboard`.
   refused. For such a survey, write the lander's file in tenths of a millimeter, and give 10000.
 - `--no-data` is compared with the value in the file, before multiplying. `--no-data -9999` matches
   `-9999.000`, but never `-9.999`.
+- A `--no-data` number may have a point too, with up to 18 digits before it and one to nine after it. It
+  matches exactly that value, so `-9999.9` matches `-9999.900`, but not `-9999` or `-9999.99`. A match is
+  unknown ground, even if it wouldn't multiply to a whole number.
 - The lander's file isn't multiplied, and `--site` shows its working in the lander's unit.
 
 **The lander** is JSON, as in [examples/lander.json](examples/lander.json). Its lengths are all in one

@@ -20,7 +20,7 @@ data Options {
   terrain: cli.FileOrDash,  // rows of heights, with ? for unknown
   lander: cli.File,  // the feet, belly and limits, in JSON
   site: safety.Site?,  // explain this site's verdict, in place of the map
-  no_data: List<NoData>,  // read this number in the terrain as ?
+  no_data: List<NoData>,  // read this number in the terrain as ?; a point needs --height-unit
   height_unit: terrain.HeightUnit?,  // multiply each height by N, and allow a point, as in -1.045
   onboard: cli.File?,  // score this onboard hazard map, in place of the map
   scale: onboard.Scale?,  // each onboard cell covers K by K sites, or just one if left out
@@ -28,9 +28,32 @@ data Options {
 }
   where onboard is not none or scale is none, "--scale needs --onboard",
     onboard is not none or chosen is none, "--chosen needs --onboard",
-    onboard is none or site is none, "--site can't be used with --onboard"
+    onboard is none or site is none, "--site can't be used with --onboard",
+    height_unit is not none or no_data.all(marker => not marker.written.has('.')),
+    "--no-data can have a point only with --height-unit"
 
-type NoData = Int where -999_999_999_999_999_999 <= it <= 999_999_999_999_999_999
+const max_no_data = 999_999_999_999_999_999  // The limit is on the digits before any point.
+
+// The text is kept because even -9999.0 needs --height-unit.
+data NoData { written: Text, number: terrain.Number }
+
+NoData is Shown {
+  fn text(self) -> Text { @written }
+}
+
+NoData is FromText {
+  misfit =
+    "must be a number of up to 18 digits, and with --height-unit, 1 to 9 more after any point"
+
+  fn read(text: Str) -> NoData? {
+    number = try terrain.parse_number(text)
+    if -max_no_data <= number.whole <= max_no_data {
+      NoData { written: text, number }
+    } else {
+      none
+    }
+  }
+}
 
 Options is cli.Cli {
   terrain as "TERRAIN",
@@ -134,7 +157,7 @@ fn answer_for_onboard(
 
 fn run(options: Options) -> Answer {
   craft = read_lander(options.lander)
-  no_data = Set.of(options.no_data.map(number => Int(number)))
+  no_data = Set.of(options.no_data.map(marker => marker.number))
   ground = read_terrain(options.terrain, terrain.Notation { no_data, unit: options.height_unit })
   if options.onboard is some(file) {
     answer_for_onboard(

@@ -216,9 +216,13 @@ fn spelled(number: Int, edit rng: random.Rng) -> Text {
   "{sign}{"0".repeat(rng.below(3))}{number.abs()}"
 }
 
+type WholeNoData = Int where -999_999_999_999_999_999 <= it <= 999_999_999_999_999_999
+
 // One no-data number is a height on the map, and each of the map's own gaps takes any of them.
-test "--no-data gives exactly the answer for ? in those cells" (seed: u64, others: List<NoData>)
-    with scenarios {
+test "--no-data gives exactly the answer for ? in those cells" (
+  seed: u64,
+  others: List<WholeNoData>,
+) with scenarios {
   sample = model.Case.new(seed)
   var rng = random.new(seed), marked = "", by_hand = ""
   heights = sample.terrain_file().words().filter_map(word => word.to_int())
@@ -1017,5 +1021,42 @@ test "whatever number marks a gap can be named, and matches no other" (
       expect run_on_survey(survey_of(3, 3, "0", [(1, 1, word)]), options)
         == run_on_survey(survey_of(3, 3, "0", [(1, 1, by_hand)]), unit)
     }
+  })
+}
+
+test "without --height-unit, a --no-data number can't have a point" with scenarios {
+  with_tool(() => {
+    expect run_on_survey("0\n", "--no-data 7 --no-data {each("-9999.9", "-9999.0")} --no-data 8")
+      == refused("--no-data can have a point only with --height-unit (see --help)")
+  })
+}
+
+test "--no-data takes 18 digits before its point, and nine after" with scenarios {
+  number = each("", "+", "-", "-00") + "9".repeat(18) + "." + "9".repeat(9)
+  with_tool(() => {
+    outcome = run_on_survey("0 0 0\n0 {number} 0\n0 0 0\n", "--no-data {number} --height-unit 1")
+    expect outcome.exit_code == 1 and outcome.stdout.starts_with("???\n???\n")
+  })
+}
+
+test "with --height-unit, a malformed --no-data is still refused by name" with scenarios {
+  value = each(
+    ".5",
+    "-.5",
+    "5.",
+    "4,5",
+    "4.5e-2",
+    "1.2.3",
+    "1.-5",
+    "1.0000000000",
+    "1000000000000000000",
+    "-1000000000000000000.5",
+    "-9223372036854775808.0",
+  )
+
+  with_tool(() => {
+    expect run_on_survey("0\n", "--height-unit 1000 --no-data {value}") == refused(
+      "--no-data must be a number of up to 18 digits, and with --height-unit, 1 to 9 more after any point (see --help)"
+    )
   })
 }

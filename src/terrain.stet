@@ -23,8 +23,8 @@ pub type HeightUnit = Int where 1 <= it <= 1_000_000
 
 // What the numbers in a file stand for.
 pub data Notation {
-  no_data: Set<Int> = Set(),  // These are read as ?, even if they're outside the range of heights.
-  unit: HeightUnit? = none,   // With any unit, even 1, a number may have a point.
+  no_data: Set<Number> = Set(),  // These are read as ?, even if they wouldn't make a height.
+  unit: HeightUnit? = none,      // With any unit, even 1, a number may have a point.
 }
 
 // Lines and a line's values are counted from 1.
@@ -64,10 +64,11 @@ fn has_line_break(content: [u8]) -> Bool {
 const billion = 1_000_000_000
 
 // Both parts have the number's sign, so -1.5 is -1 and -500,000,000 billionths.
-data Number { whole: Int, billionths: Billionths } where whole.sign() * billionths.sign() >= 0
-type Billionths = Int where -billion < it < billion
+pub data Number { whole: Int, billionths: Billionths } where whole.sign() * billionths.sign() >= 0
+pub type Billionths = Int where -billion < it < billion
 
-fn parse_number(word: [u8]) -> Number? {
+// Reading a survey in meters takes a tenth longer if this isn't inline.
+pub inline fn parse_number(word: [u8]) -> Number? {
   spec written = terrain_format.billionths_of(word, true)
   claim if result is some(number) { written == number.in_billionths() }
 
@@ -104,12 +105,12 @@ fn parse_cell(word: [u8], notation: Notation) -> Cell? {
   if word == "?".bytes { return unknown }
   if notation.unit is some(unit) {
     number = try parse_number(word)
-    if number.billionths == 0 and notation.no_data.has(number.whole) { return unknown }
+    if notation.no_data.has(number) { return unknown }
     return i32(try number.times(unit))
   }
 
   number = try word.to_int()
-  if notation.no_data.has(number) { return unknown }
+  if notation.no_data.has(Number { whole: number, billionths: 0 }) { return unknown }
   height = try Height.of(number)
   i32(height)
 }

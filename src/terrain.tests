@@ -257,8 +257,12 @@ test "a height that doesn't multiply to a whole number is refused, and never rou
   expect reading_of(each("", "-") + size, Notation { unit }) == :mistake(1)
 }
 
+fn numbers(words: Str) -> Set<Number> {
+  Set.of(words.words().map(word => parse_number(word) else panic("it isn't a number")))
+}
+
 test "a no-data number is compared before multiplying, however large it is" {
-  notation = Notation { no_data: Set.of([-9999, 0, 999_999_999_999_999_999]), unit: 1000 }
+  notation = Notation { no_data: numbers("-9999 0 999999999999999999"), unit: 1000 }
   expect reading_of("-9999 -09999.000 -0.0 999999999999999999.000000000", notation)
     == :heights([[none, none, none, none]])
   expect reading_of("-9.999 -9999.5 9999.0 -0.001", notation)
@@ -267,8 +271,15 @@ test "a no-data number is compared before multiplying, however large it is" {
     == :mistake(1)
 }
 
+test "a no-data number with a point matches exactly, even if it wouldn't multiply to a whole one" {
+  notation = Notation { no_data: numbers("-9999.9 -0.0005"), unit: 1000 }
+  expect reading_of("-9999.9 -09999.900 -0.00050 -9999 -9999.99 9999.9", notation)
+    == :heights([[none, none, none, -9_999_000, -9_999_990, 9_999_900]])
+  expect reading_of(each("0.0005", "-9999.900000001"), notation) == :mistake(1)
+}
+
 test "without a unit, even a no-data number can't have a point" {
-  expect parse("-9999.0", Notation { no_data: Set.of([-9999]) }) fails ParseError.bad_height(
+  expect parse("-9999.0", Notation { no_data: numbers("-9999") }) fails ParseError.bad_height(
     line: 1,
     value: 1,
   )

@@ -39,7 +39,7 @@ pub spec fn as_multiplied(word: [u8], notation: Notation) -> Int? {
 // The word is ?, or any way to write one of the no-data numbers.
 pub spec fn is_gap(word: [u8], notation: Notation) -> Bool {
   word == "?".bytes
-    or any number in notation.no_data { as_written(word, notation) == number * billion }
+    or any number in notation.no_data { as_written(word, notation) == number.in_billionths() }
 }
 
 pub spec fn is_cell(word: [u8], notation: Notation) -> Bool {

@@ -1,6 +1,6 @@
 part of terrain
 
-spec fn Number.in_billionths(self) -> Int { @whole * billion + @billionths }
+pub spec fn Number.in_billionths(self) -> Int { @whole * billion + @billionths }
 
 spec fn are_digits(text: [u8]) -> Bool {
   every c in text { digit_of(c) < 10 }
