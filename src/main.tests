@@ -1060,3 +1060,37 @@ test "with --height-unit, a malformed --no-data is still refused by name" with s
     )
   })
 }
+
+const empty_cell = "is an empty cell; write ? for unknown ground"
+
+test "a spreadsheet's empty row or column is refused with its place" with scenarios {
+  with_tool(() => {
+    expect run_on_survey("0\t0\t0\n\t\t\n0\t0\t0\n0\t0\t0\n", "--site 1,1")
+      == refused("-: line 2, value 1: {empty_cell}")
+    expect run_on_survey("# survey\n0\t0\t \t0\n0\t0\t\t0\n0\t0\t\t0\n", "")
+      == refused("-: line 2, value 3: {empty_cell}")
+  })
+}
+
+test "tabs in a comment, or one after a row's last value, mark no empty cell" with scenarios {
+  expected = """
+    ??????
+    ?CC.??
+    ??????
+
+    .  1 safe
+    T  0 too much tilt
+    C  2 too little clearance
+    B  0 too much tilt and too little clearance
+    ? 15 unknown ground under a foot or the belly
+
+    best site: 3,1
+    nearest unsafe cell: 2,1 (squared distance 1)
+
+    """
+
+  survey = "\t#\t\tby hand\r\n0\t0\t0\t0\t0\t0\t\r\n  \r\n0 \t 45\t0\t0\t0\t0\r\n\r\n 0\t0 0\t0\t0\t?\t\r\n"
+  with_tool(() => {
+    expect run_on_survey(survey, "") == CommandResult { stdout: expected }
+  })
+}
