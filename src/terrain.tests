@@ -79,6 +79,23 @@ test "whatever word stands for a height, no row is lost" (rest: List<u8>, x: u8,
   }
 }
 
+// This begins from the sheet, and knows no rule about tabs. Each cell's height gives its place.
+test "whichever cells of a spreadsheet are empty, they never get a height, and no other moves" {
+  sheet = List.filled_by(3, y => List<Int?>.filled_by(3, x => each(none, some(10 * y + x))))
+  (padding, ending) = each(("", "\n"), (" ", "\r\n"), ("", "\t\n"))
+  lines = sheet.map(row => row.map(cell => padding + (cell.map(n => "{n}") else "")).join("\t"))
+  terrain = parse(lines.join(ending) + ending) catch _ {
+    expect sheet.any(row => row.has(none))
+    return
+  }
+
+  for y, row in sheet {
+    for x, cell in row {
+      expect terrain.height_at(x, y).map(height => Int(height)) == cell
+    }
+  }
+}
+
 test "every height reads back" (columns: List<(Height?, Height?)>) {
   if columns.is_empty() { return }
   top = columns.map(column => word_for(column.0)).join(" ")

@@ -59,9 +59,21 @@ pub spec fn has_line_break(text: [u8]) -> Bool {
     or text.contains("\u{2029}".bytes)
 }
 
-// No line break is inside the line, and if it's a row, it has `width` cells.
+// A tab is at this position, and only spaces lie between it and the line's start or the tab before.
+pub spec fn marks_empty_cell(line: [u8], at: Int) -> Bool {
+  0 <= at < line.size and line[at] == '\t' and every i in 0..at {
+    line[i] == ' ' or any tab in i..at { line[tab] == '\t' }
+  }
+}
+
+pub spec fn has_empty_cell(line: [u8]) -> Bool {
+  any at in 0..line.size { marks_empty_cell(line, at) }
+}
+
+// No line break is inside the line, only a comment has an empty cell, and a row has `width` cells.
 pub spec fn is_good_line(line: [u8], width: Int, notation: Notation) -> Bool {
   not has_line_break(line.trim())
+    and (is_comment(line) or not has_empty_cell(line))
     and if is_row(line) {
       words_of(line).size == width and every word in words_of(line) { is_cell(word, notation) }
     }
