@@ -7,7 +7,7 @@ None.
 1. A site is never called safe if the lander could rest there, at any listed heading, tilted past the
    limit or with too little room under its belly.
 2. A site is never called safe with unknown ground under a foot or the belly. Ground beyond the map's
-   edge is unknown.
+   edge is unknown, and a cell that was left empty is never given a height.
 3. No way of resting is missed, none that buries a foot is counted, and there is always at least one.
 4. Nothing is rounded. Exactly at a limit passes, and any amount past it fails.
 5. Every reason on the map is true, so a site that passes every check is called safe.
@@ -19,9 +19,11 @@ None.
 10. An onboard map never passes if it accepts an unsafe site, and every miss and false alarm that's
     reported is real.
 11. No missed site is farther from a rejected one than the worst miss is.
-12. Without `--onboard`, `--scale` and `--chosen`, every answer but the help is as it was before them.
+12. Without `--onboard`, `--scale` and `--chosen`, input that's accepted gets the answer that it did before
+    them, apart from the help.
 13. The same ground gets the same answer, whichever unit it's written in.
-14. Without `--height-unit`, every answer but the help is as it was before it.
+14. Without `--height-unit`, input that's accepted gets the answer that it did before it, apart from the
+    help.
 
 ## Other rules
 - A cell is under the belly if the outline covers or touches its square, even at one corner.
@@ -37,8 +39,9 @@ None.
 - The top `belly` may be left out if every heading has its own.
 - A file that needs `shared_belly` and lacks it is refused at the second heading that relies on the top
   outline, once it has no other mistake. `true` is allowed where it isn't needed, and never changes a map.
-- A terrain needs no stated size, end mark or last newline. Blank lines are skipped, and a comment's
-  `#` stands alone. Tabs are only spacing.
+- A terrain needs no stated size, end mark or last newline. A comment's `#` stands alone, and may
+  follow tabs, which then mark no empty cell.
+- Of an empty cell and a bad value in one line, the first is reported. Either comes before the row's length.
 - A terrain's lines end in LF or CR LF. Any other line break inside a line (CR, form feed, vertical
   tab, U+0085, U+2028 or U+2029) is refused, even in a comment, since it could join two rows or hide one.
 - Leading zeros don't count toward `--no-data`'s 18 digits. A number that no cell has changes nothing.

@@ -148,18 +148,21 @@ Otherwise it's 0, even when no site is safe. Bad input is still 2, and lost outp
 sites has taken about a tenth of a second longer than mapping them, or less.
 
 ## The input
-**The terrain** has a line for each row, with heights separated by spaces, and `?` for unknown. Blank
-lines are skipped, and so are comments, whose first word is `#` alone. A line that begins like `#N/A`
-is refused. Name `-` to read the terrain from standard input.
+**The terrain** has a line for each row, with heights separated by spaces or tabs, and `?` for unknown.
+Lines that are empty or hold only spaces are skipped, and so are comments, whose first word is `#` alone.
+A line that begins like `#N/A` is refused. Name `-` to read the terrain from standard input.
+
+A spreadsheet's empty cell is refused with its place, so write `?` there. Outside a comment, a tab marks
+an empty cell if only spaces, or nothing, lie between it and the line's start or the tab before it. One
+tab after a row's last value is allowed.
 
 A terrain needs no stated size, end mark or last newline, so damage that leaves it well formed goes
 unnoticed, and can make an unsafe site look safe:
 - A file that's cut off after a row is a shorter map. One that's cut off inside a row's last number
   also has a wrong height, as when 345 becomes 3, or a gap's -9999 becomes -99.
-- A row is lost, and its neighbors joined, if it's deleted or left blank, begins with `#` alone, or
-  follows a comment that lost its newline.
-- Tabs are only spacing, so a spreadsheet's empty cell isn't unknown ground. A row of them is lost.
-  If each row has the same number of them, the heights after them shift to the left.
+- A row is lost, and its neighbors joined, if it's deleted or left as a line of spaces or nothing, has
+  `#` alone as its first word, or follows a comment that lost its newline.
+- Only tabs show an empty cell. If a sheet is saved with spaces between its cells, an empty column is lost.
 - A changed digit or sign is just another height. With `--height-unit`, so is a lost or moved point.
 
 If your grid marks its gaps with a number, name it, as in `--no-data -9999`. Every cell with that value

@@ -32,6 +32,7 @@ pub type ParseError =
   | no_rows
   | stray_line_break(line: Int)
   | stray_hash(line: Int)
+  | empty_cell(line: Int, value: Int)
   | bad_height(line: Int, value: Int)
   | bad_height_in_unit(line: Int, value: Int, unit: HeightUnit)
   | uneven_row(line: Int, found: Int, expected: Int)
@@ -42,6 +43,8 @@ pub ParseError is Shown {
       :no_rows => "there are no heights"
       :stray_line_break(line) => "line {line}: has a carriage return or another line break inside it; end each line with LF or CR LF"
       :stray_hash(line) => "line {line}: begins with neither a height nor a comment; write ? for unknown ground, or a space after a comment's #"
+      :empty_cell(line, value) =>
+        "line {line}, value {value}: is an empty cell; write ? for unknown ground"
       :bad_height(line, value) => "line {line}, value {value}: expected ? or a whole number from {-max_height} to {max_height}"
       :bad_height_in_unit(line, value, unit) => "line {line}, value {value}: expected ? or a number in digits, with 1 to 9 of them after any point, that gives a whole number from {-max_height} to {max_height} when multiplied by {unit}"
       :uneven_row(line, found, expected) =>
@@ -141,7 +144,33 @@ fn is_comment(content: [u8]) -> Bool {
   content.starts_with("#") and (content.size == 1 or content[1].is_space())
 }
 
-// Blank lines and comments are skipped.
+// Returns the position of the first tab that marks an empty cell.
+fn find_empty_cell(line: [u8]) -> Size? {
+  claim (result is not none) == terrain_format.has_empty_cell(line)
+  claim if result is some(at) { terrain_format.marks_empty_cell(line, at) }
+
+  // These searches rule out most lines, and are much faster than the loop.
+  if not (line.starts_with("\t") or line.contains("\t\t") or line.contains(" \t")) {
+    prove every at in 0..line.size { not terrain_format.marks_empty_cell(line, at) } by {
+      empty_cell_shows(line, at)
+    }
+
+    return none
+  }
+
+  var is_empty = true
+  for at, byte in line {
+    invariant is_empty == terrain_format.is_empty_so_far(line, at)
+    invariant every done in 0..at { not terrain_format.marks_empty_cell(line, done) }
+
+    if byte == '\t' and is_empty { return at }
+    is_empty = byte == '\t' or (byte == ' ' and is_empty)
+  }
+
+  none
+}
+
+// Comments are skipped, and so are blank lines that have no empty cell.
 pub fn parse(source: [u8], notation: Notation = Notation {}) -> Terrain {
   claim succeeds == terrain_format.is_well_formed(source, notation)
   claim if succeeds {
@@ -160,7 +189,13 @@ pub fn parse(source: [u8], notation: Notation = Notation {}) -> Terrain {
     line_number += 1
     content = line.trim()
     if has_line_break(content) { fail ParseError.stray_line_break(line: line_number) }
-    if content.is_empty() or is_comment(content) { continue }
+    if is_comment(content) { continue }
+    if find_empty_cell(line) is some(tab) {
+      earlier = parse_row(line[..tab].trim(), line_number, notation)
+      fail ParseError.empty_cell(line: line_number, value: earlier.size + 1)
+    }
+
+    if content.is_empty() { continue }
 
     row = parse_row(content, line_number, notation)
     if rows.is_empty() { width = row.size }

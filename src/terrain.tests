@@ -118,6 +118,7 @@ fn reading_of(source: [u8], notation: Notation = Notation {}) -> Reading {
       :no_rows => :nothing
       :stray_line_break(line)
         | :stray_hash(line)
+        | :empty_cell(line, _)
         | :bad_height(line, _)
         | :bad_height_in_unit(line, _, _)
         | :uneven_row(line, _, _) => :mistake(line)
@@ -167,12 +168,36 @@ fn model_row(line: [u8], unit: HeightUnit?) -> List<Int?>? {
   row
 }
 
+// Returns the place of the first cell that a tab ends, and that holds nothing but spaces.
+fn model_empty_cell(line: [u8]) -> Int? {
+  cells = line.split_where(byte => byte == '\t')
+  index = try cells[..cells.size - 1].find_where(cell => cell.all(byte => byte == ' '))
+  cells[..index].sum(cell => cell.words().count()) + 1
+}
+
+test "an empty cell is refused with the place that its value would have had" {
+  line = List<Text>.filled_by(each(0..=6), _ => each("\t", " ", "7")).join("")
+  source = each("", "\u{feff}") + line + each("", "\n", "\r\n")
+  if model_empty_cell(line) is some(value) {
+    expect parse(source) fails ParseError.empty_cell(line: 1, value: value)
+  } else {
+    expect reading_of(source) == reading_of(line.replace("\t", " "))
+  }
+}
+
+test "of an empty cell and a bad value, the first is reported" {
+  expect parse("1\tx\t\t4") fails ParseError.bad_height(line: 1, value: 2)
+  expect parse("1\t\tx\t4") fails ParseError.empty_cell(line: 1, value: 2)
+  expect parse("1\t2\t3\n4\t\t6") fails ParseError.empty_cell(line: 2, value: 2)
+}
+
 // Reads a file as README.md and NOTES.md describe it.
 fn model_reading(source: [u8], unit: HeightUnit? = none) -> Reading {
   var rows = List<List<Int?>>()
   for index, whole in source.split_where(byte => byte == '\n') {
     line = whole.trim()
     is_comment = line.split_where(byte => byte is ' ' | '\t').first() == "#".bytes
+    if not is_comment and model_empty_cell(whole) is not none { return :mistake(index + 1) }
     if line.is_empty() or (is_comment and not line.any(byte => byte is 11..=13)) { continue }
     row = model_row(line, unit) else return :mistake(index + 1)
     if rows.any(other => other.size != row.size) { return :mistake(index + 1) }
@@ -183,7 +208,11 @@ fn model_reading(source: [u8], unit: HeightUnit? = none) -> Reading {
 }
 
 // In the first file, joining the two rows leaves no other row to differ from.
-const surveys: List<Text> = ["12 -3\n? 40\n", "# a\r\n7\t+8 9\r\n\r\n# b\n-1000000000 0 ?\n1 2 34"]
+const surveys: List<Text> = [
+  "12 -3\n? 40\n",
+  "# a\r\n7\t+8 9\r\n\r\n# b\n-1000000000 0 ?\n1 2 34",
+  "\t# c\n1\t2\t\n \n3 \t4\n",
+]
 
 test "a damaged file is read as it stands, or refused at the line of its first mistake" {
   survey = each(surveys)
@@ -198,7 +227,7 @@ test "a byte that has no place in a terrain never changes the map" {
   survey = each(surveys)
   position = each(0..survey.size)
   (earlier, line) = survey[..position].cut_last('\n')
-  if survey[position] == '\n' and (line else earlier).starts_with("#") { return }
+  if survey[position] == '\n' and (line else earlier).trim().starts_with("#") { return }
 
   for byte in 0..256 {
     if "0123456789+-?# \t\n".bytes.has(u8(byte)) { continue }

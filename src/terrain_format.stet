@@ -59,11 +59,15 @@ pub spec fn has_line_break(text: [u8]) -> Bool {
     or text.contains("\u{2029}".bytes)
 }
 
-// A tab is at this position, and only spaces lie between it and the line's start or the tab before.
-pub spec fn marks_empty_cell(line: [u8], at: Int) -> Bool {
-  0 <= at < line.size and line[at] == '\t' and every i in 0..at {
+// Only spaces, or nothing, lie between this position and the line's start or the tab before it.
+pub spec fn is_empty_so_far(line: [u8], at: Int) -> Bool {
+  0 <= at <= line.size and every i in 0..at {
     line[i] == ' ' or any tab in i..at { line[tab] == '\t' }
   }
+}
+
+pub spec fn marks_empty_cell(line: [u8], at: Int) -> Bool {
+  line.get(at) == '\t' and is_empty_so_far(line, at)
 }
 
 pub spec fn has_empty_cell(line: [u8]) -> Bool {

@@ -51,3 +51,15 @@ proof fn joined_number(head: [u8], tail: [u8]) {
     if are_digits(tail) { below_next_place(tail) }
   }
 }
+
+// A tab that marks an empty cell begins the line, or comes straight after a tab or a space.
+proof fn empty_cell_shows(line: [u8], at: Int) {
+  claim if terrain_format.marks_empty_cell(line, at) {
+    line.starts_with("\t") or line.contains("\t\t") or line.contains(" \t")
+  }
+
+  if terrain_format.marks_empty_cell(line, at) and at > 0 {
+    prove line[at - 1] is ' ' | '\t'
+    prove appears_at(line, "\t\t", at - 1) or appears_at(line, " \t", at - 1)
+  }
+}
