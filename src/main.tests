@@ -1094,3 +1094,35 @@ test "tabs in a comment, or one after a row's last value, mark no empty cell" wi
     expect run_on_survey(survey, "") == CommandResult { stdout: expected }
   })
 }
+
+test "a failing site or onboard map isn't hidden by a second one" with scenarios {
+  with_tool(() => {
+    expect run_on_survey("0 0 0 0\n0 0 0 900\n0 0 0 0\n", "--site 2,1 --site 1,1")
+      == refused("--site was given twice (see --help)")
+
+    scenarios.write_file("first.txt", "XXX\nX.X\nXXX\n")
+    scenarios.write_file("second.txt", "XXX\nXXX\nXXX\n")
+    options = "--onboard {each("first.txt", "nowhere")} --onboard second.txt"
+    expect run_on_survey("0 0 0\n0 45 0\n0 0 0\n", options)
+      == refused("--onboard was given twice (see --help)")
+  })
+}
+
+test "a second use of any option but --no-data is refused, even if the values agree"
+    with scenarios {
+  (name, value, others) = each(
+    ("--site", "0,0", ""),
+    ("--onboard", "onboard.txt", ""),
+    ("--chosen", "0,0", "--onboard onboard.txt"),
+    ("--scale", "1", "--onboard onboard.txt"),
+    ("--height-unit", "1000", ""),
+  )
+
+  with_tool(() => {
+    scenarios.write_file("onboard.txt", "X\n")
+    once = "{name} {value} --no-data 1 {others} --no-data 1"
+    expect run_on_survey("0\n", once).stderr == ""
+    expect run_on_survey("0\n", "{once} {name}{each(" ", "=")}{value}")
+      == refused("{name} was given twice (see --help)")
+  })
+}
