@@ -24,6 +24,7 @@ None.
 13. The same ground gets the same answer, whichever unit it's written in.
 14. Without `--height-unit`, input that's accepted gets the answer that it did before it, apart from the
     help.
+15. No option that's given is silently ignored.
 
 ## Other rules
 - A cell is under the belly if the outline covers or touches its square, even at one corner.
@@ -46,7 +47,7 @@ None.
   tab, U+0085, U+2028 or U+2029) is refused, even in a comment, since it could join two rows or hide one.
 - Leading zeros don't count toward `--no-data`'s 18 digits. A number that no cell has changes nothing.
 - `--height-unit 1` allows a point, like any other N. Zeros count toward the nine digits after it, even
-  in a no-data number. If the option is repeated, the last one counts.
+  in a no-data number.
 - A height that doesn't multiply to a whole number is refused with its place, unless it's a no-data
   number. Rounding it either way could hide a rock or a slope.
 - `-0.0` and 0 are the same no-data number. Without `--height-unit`, even `--no-data -9999.0` is refused.

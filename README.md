@@ -69,7 +69,8 @@ Each plane is exact, with dx and dy in cells from the site. The tilt that's show
 the clearance down, but neither figure decides anything.
 
 The exit code is 0 if a site is safe (with `--site`, if that one is), 1 if not, 2 for bad input and 3
-if output was lost, even the help.
+if output was lost, even the help. Only `--no-data` may be repeated. A second use of another option is
+refused, even if the values agree.
 
 ## Scoring an onboard map
 `--onboard FILE` prints a comparison in place of the usual report. The file has a line for each row and

@@ -16,6 +16,7 @@ import ./terrain
 
 // Maps where a four-legged lander can rest safely. Exits with 0 if a site is safe, 1 if none is,
 // and 2 for bad input. With --onboard, 1 means that an unsafe site was accepted or chosen.
+// Only --no-data may be given more than once.
 data Options {
   terrain: cli.FileOrDash,  // rows of heights, with ? for unknown
   lander: cli.File,  // the feet, belly and limits, in JSON
@@ -188,7 +189,7 @@ fn main() -> u8 {
   claim Console.line never called
   claim if result is not 2 | 3 { io.write_stdout returned _ }
 
-  options = cli.read<Options>("footpad", prints_help: false) catch e {
+  options = cli.read<Options>("footpad", reject_repeats: true, prints_help: false) catch e {
     if e.reason is not :help { return cli.report(e) }
     return print(e.help.map(line => "{line.unquoted()}\n").join(""), 0)
   }
