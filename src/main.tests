@@ -1126,3 +1126,27 @@ test "a second use of any option but --no-data is refused, even if the values ag
       == refused("{name} was given twice (see --help)")
   })
 }
+
+const not_summary =
+  "after the empty line that ends the map, expected only the usual report's legend and best site"
+
+test "a second map in an onboard file isn't passed over" with scenarios {
+  survey = "0 0 0\n0 45 0\n0 0 0\n"
+  failing = "XXX\nX.X\nXXX\n"
+  with_tool(() => {
+    expect run_onboard(survey, "XXX\nXXX\nXXX\n\n{failing}")
+      == refused("onboard.txt: line 5: {not_summary}")
+    saved = run_on_survey(survey, "").stdout
+    expect run_onboard(survey, "{saved}\n{failing}")
+      == refused("onboard.txt: line 13: {not_summary}")
+  })
+}
+
+test "a failing comparison doesn't pass as an onboard map" with scenarios {
+  survey = "0 0 0\n0 45 0\n0 0 0\n"
+  with_tool(() => {
+    failed = run_onboard(survey, "...\n...\n...\n")
+    expect failed.exit_code == 1 and failed.stdout.starts_with("???\n?C?\n???\n\n")
+    expect run_onboard(survey, failed.stdout) == refused("onboard.txt: line 5: {not_summary}")
+  })
+}
