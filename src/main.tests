@@ -1150,3 +1150,27 @@ test "a failing comparison doesn't pass as an onboard map" with scenarios {
     expect run_onboard(survey, failed.stdout) == refused("onboard.txt: line 5: {not_summary}")
   })
 }
+
+test "every saved usual report serves as an onboard map, and no other answer does" (seed: u64)
+    with scenarios {
+  sample = model.Case.new(seed)
+  (width, height) = sample.size()
+  with_tool(() => {
+    scenarios.write_file("field", sample.terrain_file())
+    scenarios.write_file("lander", sample.lander_file())
+    usual = run_command("field lander").stdout
+    scenarios.write_file("onboard", usual)
+    score = run_command("field lander --onboard onboard")
+    expect score.exit_code == 0 and score.stderr == ""
+
+    // With every site accepted, the comparison's marks are all characters of an onboard map.
+    scenarios.write_file("onboard", (".".repeat(width) + "\n").repeat(height))
+    compared = run_command("field lander --onboard onboard").stdout
+    explained = run_command("field lander --site 0,0").stdout
+    for other in [compared, explained, usual + usual, usual + explained] {
+      scenarios.write_file("onboard", other)
+      outcome = run_command("field lander --onboard onboard")
+      expect outcome.exit_code == 2 and outcome.stdout == ""
+    }
+  })
+}

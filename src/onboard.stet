@@ -54,6 +54,13 @@ pub fn parse(source: [u8], width: Size, height: Size, scale: Scale) -> OnboardMa
     }
   }
 
+  // The harm that must never happen: a row of another map is passed over.
+  claim if succeeds {
+    every line in onboard_format.lines_after_map(source) {
+      line.size == 0 or not onboard_format.has_only_cells(line)
+    }
+  }
+
   lines = source.lines()
   rows = lines[..lines.find_where(line => line.is_empty()) else lines.size]
 
