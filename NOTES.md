@@ -24,7 +24,8 @@ None.
 13. The same ground gets the same answer, whichever unit it's written in.
 14. Without `--height-unit`, input that's accepted gets the answer that it did before it, apart from the
     help.
-15. No option that's given is silently ignored.
+15. No option or map that's given is silently ignored.
+16. Every saved usual report serves as an onboard map.
 
 ## Other rules
 - A cell is under the belly if the outline covers or touches its square, even at one corner.
@@ -64,6 +65,8 @@ None.
   space, a byte-order mark and a CR with no LF after it are all bad characters, so a line of spaces
   doesn't end the map. Its lines and columns are counted from 1.
 - An onboard file that is empty, or begins with an empty line, has the wrong size.
+- After an onboard map, the usual report's lines may be repeated or left out. Any spacing around their
+  words counts as padding, and a number is any digits, perhaps with a sign. A line of spaces is refused.
 - `--onboard` needs a file, and doesn't take `-`. `--scale 1` without it is refused like any other K.
 - A chosen site that's safe doesn't fail the comparison, even if the onboard map rejects it.
 - The hint after an unknown option counts as help, so `--sca` suggests `--scale`, and `--he`, which

@@ -75,7 +75,9 @@ refused, even if the values agree.
 ## Scoring an onboard map
 `--onboard FILE` prints a comparison in place of the usual report. The file has a line for each row and
 a character for each cell. `.` accepts every site in the cell, and `X`, `T`, `C`, `B` and `?` all reject
-them, whatever the reason. The map ends at the first empty line, so a saved report will serve.
+them, whatever the reason. The map ends at the first empty line. Only empty lines, and the usual report's
+legend and best-site lines, may follow, and their numbers, padding and order aren't checked. So a saved
+usual report will serve, but a second map or a saved comparison is refused, with the line's number.
 
 `--scale K` says that each cell covers K by K sites from the top left. K is from 1 to 1,000, and is 1 if
 left out. The file's width and height must be the terrain's divided by K, rounded up, and any overhang
@@ -238,7 +240,9 @@ Proved, for every input:
   its planes is a real way to rest, and it finds too much tilt, or too little clearance, exactly when the
   lander can fail that way at that heading.
 - **An onboard file** is accepted exactly when its map has the right size and only `.`, `X`, `T`, `C`, `B`
-  and `?`. A site is then accepted exactly when its cell is a `.`.
+  and `?`, and each later line is empty or is recognized as one of the usual report's. A row of another
+  map never is, but otherwise recognizing them is only tested. A site is then accepted exactly when its
+  cell is a `.`.
 - **The comparison** gives every site the one mark that's true of it, so every miss and false alarm is
   real, and none is left out. It passes exactly when no unsafe site is accepted or chosen.
 - **The worst miss** is a missed site, its reason and distance are true, and no missed site is farther

@@ -1174,3 +1174,15 @@ test "every saved usual report serves as an onboard map, and no other answer doe
     }
   })
 }
+
+test "a saved report serves even if its nearest unsafe cell is off the map" with scenarios {
+  corner = "[[0, 0], [1, 0], [1, 1], [0, 1]]"
+  heading = `{"name": "0", "feet": ` + corner + "}"
+  with_tool(() => {
+    scenarios.write_file("lander", lander_file(`"belly": ` + corner, [heading]))
+    saved = run_command("- lander", input: "0 0\n0 0\n").stdout
+    expect saved.contains("nearest unsafe cell: -1,0 ")
+    scenarios.write_file("onboard", saved)
+    expect run_command("- lander --onboard onboard", input: "0 0\n0 0\n").exit_code == 0
+  })
+}

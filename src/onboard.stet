@@ -1,5 +1,6 @@
 // The onboard hazard map, and its file: a line for each row, with a character for each cell.
 import ./onboard_format
+import ./report
 
 // The number of sites along each side of an onboard cell.
 pub type Scale = Int where 1 <= it <= 1000
@@ -27,6 +28,7 @@ pub type ParseError =
   | bad_character(line: Int, column: Int)
   | wrong_width(line: Int, found: Int, expected: Extent)
   | wrong_height(found: Int, expected: Extent)
+  | stray_line(line: Int)
 
 pub ParseError is Shown {
   fn text(self) -> LogLine {
@@ -35,13 +37,19 @@ pub ParseError is Shown {
       :wrong_width(line, found, expected) => "expected a map {expected.width} wide and {expected.height} high, but line {line} is {found} wide"
       :wrong_height(found, expected) =>
         "expected a map {expected.width} wide and {expected.height} high, but it's {found} high"
+      :stray_line(line) => "line {line}: after the empty line that ends the map, expected only the usual report's legend and best site"
     }
   }
 }
 
+fn may_follow_map(line: [u8]) -> Bool { line.is_empty() or report.is_summary_line(line) }
+
 // Reads the map of a terrain that's `width` by `height`. It ends at the first empty line.
 pub fn parse(source: [u8], width: Size, height: Size, scale: Scale) -> OnboardMap {
-  claim succeeds == onboard_format.is_well_formed(source, width, height, scale)
+  claim succeeds
+    == (onboard_format.is_well_formed(source, width, height, scale)
+      and every line in onboard_format.lines_after_map(source) { may_follow_map(line) })
+
   claim if succeeds {
     result.width == width and result.height == height and result.scale == scale
   }
@@ -78,6 +86,10 @@ pub fn parse(source: [u8], width: Size, height: Size, scale: Scale) -> OnboardMa
 
   if rows.size != expected.height {
     fail ParseError.wrong_height(found: rows.size, expected: expected)
+  }
+
+  if lines[rows.size..].find_where(line => not may_follow_map(line)) is some(index) {
+    fail ParseError.stray_line(line: rows.size + index + 1)
   }
 
   OnboardMap { width, height, scale, cells: rows.map(row => row.map(byte => byte == '.')) }
