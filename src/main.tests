@@ -1186,3 +1186,11 @@ test "a saved report serves even if its nearest unsafe cell is off the map" with
     expect run_command("- lander --onboard onboard", input: "0 0\n0 0\n").exit_code == 0
   })
 }
+
+test "a lander file in Windows-1252 is refused with the line of its first bad byte" with scenarios {
+  with_tool(() => {
+    scenarios.write_file("lander", small_lander.bytes.replace("north", ['4', '5', 0xb0]))
+    expect run_command("field lander")
+      == refused("lander: must be JSON in UTF-8, but has a bad byte at line 3")
+  })
+}
