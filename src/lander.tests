@@ -180,3 +180,23 @@ test "a damaged file is refused, unless it's still a lander, which is then read 
     expect lander.headings[1].belly == outline.strips_under(offsets_in(numbers[29..]))
   }
 }
+
+// The sample is ASCII, so any byte above 127 is the first that isn't UTF-8.
+test "a damaged file's refusal gives a place, which for a bad byte is its line" {
+  for damaged in damage.copies_damaged_at(sample, each(0..sample.size)) {
+    _ = parse(damaged) catch Invalid(e) {
+      message = "{e}"
+      if damaged.split('\n').list().find_where(line => not line.is_ascii()) is some(index) {
+        expect message.ends_with(" at line {index + 1}")
+      } else {
+        // The last two can only be about the file's end.
+        expect not e.path.is_empty()
+          or [" at line ", " at byte ", "ends too soon", "is empty"].any(
+            place => message.contains(place)
+          )
+      }
+
+      continue
+    }
+  }
+}
