@@ -38,6 +38,8 @@ None.
 - An outline may be concave, run either way, and end by repeating its first corner. It's refused if
   it crosses or touches itself or has no area, since corners out of order would cover too few cells.
 - An unknown or repeated field in the lander's file is refused, and so is an empty list of headings.
+- A lander file that isn't UTF-8 is refused with the line of its first bad byte, before any other mistake.
+  Its lines end at LF, and are counted from 1.
 - The top `belly` may be left out if every heading has its own.
 - A file that needs `shared_belly` and lacks it is refused at the second heading that relies on the top
   outline, once it has no other mistake. `true` is allowed where it isn't needed, and never changes a map.

@@ -190,8 +190,8 @@ map, `--site` and `--onboard`.
   unknown ground, even if it wouldn't multiply to a whole number.
 - The lander's file isn't multiplied, and `--site` shows its working in the lander's unit.
 
-**The lander** is JSON, as in [examples/lander.json](examples/lander.json). Its lengths are all in one
-unit. An offset is `[x, y]` in cells from the lander's center, with y down the map.
+**The lander** is JSON in UTF-8, as in [examples/lander.json](examples/lander.json). Its lengths are all in
+one unit. An offset is `[x, y]` in cells from the lander's center, with y down the map.
 
 | Field | Meaning |
 |-|-|

@@ -191,7 +191,9 @@ pub fn parse(source: [u8]) -> Lander {
   }
 
   file = json.decode_strict<LanderFile>(source) catch e {
-    fail Invalid { path: e.path, reason: e.reason }
+    at = source.find_invalid_utf8() else fail Invalid { path: e.path, reason: e.reason }
+    line = source[..at].count(byte => byte == '\n') + 1
+    fail Invalid { path: "", reason: "must be JSON in UTF-8, but has a bad byte at line {line}" }
   }
 
   if file.headings.is_empty() {

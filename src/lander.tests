@@ -200,3 +200,17 @@ test "a damaged file's refusal gives a place, which for a bad byte is its line" 
     }
   }
 }
+
+test "only the first bad byte's line is given, whatever else is wrong" {
+  (source, line) = each(
+    (concat(["\u{feff}[\"45°\",\r\n\r\n\"", [0xb0], "\",\n", [0xb0]]), 3),
+    (concat([sample, "\n", [0xc2]]), 10),
+    (concat(["\n", [0xe2, 0x82], "\n"]), 2),
+    (concat([[0xff, 0xfe, '{', 0, '\n', 0]]), 1),
+  )
+
+  expect parse(source) fails Invalid {
+    path: "",
+    reason: "must be JSON in UTF-8, but has a bad byte at line {line}",
+  }
+}
