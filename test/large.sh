@@ -6,6 +6,15 @@ expect_line() {
   grep -qxF -- "$1" out || { echo "expected '$1', but got: $(tail -n 9 out)"; exit 1; }
 }
 
+expect_refusal() {
+  message=$1
+  shift
+  code=0
+  "$PROGRAM" "$@" > out 2> err || code=$?
+  [ "$code" = 2 ] && [ ! -s out ] && grep -qF -- "$message" err ||
+    { echo "expected '$message', but got exit code $code: $(cat err)"; exit 1; }
+}
+
 # A million level cells, with one rock in the middle.
 awk 'BEGIN {
   for (y = 0; y < 1001; y++) {
@@ -32,11 +41,22 @@ sed 's/0 /0.000000000 /g; s/301 /0.301000000 /' field > meters
 "$PROGRAM" meters lander.json --height-unit 1000 > out
 cmp out saved
 
+# So does a spreadsheet's copy, until its last cell is left empty.
+tr ' ' '\t' < field > sheet
+"$PROGRAM" sheet lander.json > out
+cmp out saved
+sed '$s/0\t$/\t/' sheet > gappy
+expect_refusal 'line 1001, value 1001: is an empty cell' gappy lander.json
+
 # That report, as an onboard map, is right about every site.
 "$PROGRAM" field lander.json --onboard saved --chosen 296,296 > out
 expect_line 'x   98225 unsafe, and rejected'                       # 97600 + 625
 expect_line 'worst miss: none'
 expect_line 'chosen site: 296,296 (safe, squared distance 73728)'  # 2 * 192 * 192
+
+# A second map after it is refused, at the line after its 1001 rows and 9 other lines.
+cat saved saved > twice
+expect_refusal 'twice: line 1011:' field lander.json --onboard twice
 
 # In the largest cells, rejecting the first takes every safe site with it.
 printf 'XX\nXX\n' > rejects
@@ -54,6 +74,11 @@ expect_line 'worst miss: 500,500 (too little clearance, squared distance 251001)
 "$PROGRAM" field lander.json $(seq -f '--no-data -%g' 10000) --no-data 301 > out
 expect_line 'C       0 too little clearance'
 expect_line '?   98233 unknown ground under a foot or the belly'   # 97600 + 625 + 8
+
+# In meters, those numbers can have a point.
+mv out saved
+"$PROGRAM" meters lander.json $(seq -f '--no-data -%g.9' 10000) --no-data 0.301 --height-unit 1000 > out
+cmp out saved
 
 # The widest lander, on a slope of exactly 1 in 1 from the lowest height to the highest.
 awk 'BEGIN {
