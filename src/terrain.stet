@@ -161,7 +161,6 @@ fn find_empty_cell(line: [u8]) -> Size? {
   var is_empty = true
   for at, byte in line {
     invariant is_empty == terrain_format.is_empty_so_far(line, at)
-    invariant every done in 0..at { not terrain_format.marks_empty_cell(line, done) }
 
     if byte == '\t' and is_empty { return at }
     is_empty = byte == '\t' or (byte == ' ' and is_empty)

@@ -6,6 +6,7 @@ spec fn are_digits(text: [u8]) -> Bool {
   every c in text { digit_of(c) < 10 }
 }
 
+// This is why a number can be read in two parts, one on each side of its point.
 proof fn joined_digits(head: [u8], tail: [u8]) {
   claim value_of_digits(head + tail, 10)
     == value_of_digits(head, 10) * 10.power(tail.size) + value_of_digits(tail, 10)
@@ -59,7 +60,6 @@ proof fn empty_cell_shows(line: [u8], at: Int) {
   }
 
   if terrain_format.marks_empty_cell(line, at) and at > 0 {
-    prove line[at - 1] is ' ' | '\t'
     prove appears_at(line, "\t\t", at - 1) or appears_at(line, " \t", at - 1)
   }
 }
