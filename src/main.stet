@@ -37,6 +37,7 @@ const max_no_data = 999_999_999_999_999_999  // The limit is on the digits befor
 
 // The text is kept because even -9999.0 needs --height-unit.
 data NoData { written: Text, number: terrain.Number }
+  where -max_no_data <= number.whole <= max_no_data
 
 NoData is Shown {
   fn text(self) -> Text { @written }
@@ -48,11 +49,8 @@ NoData is FromText {
 
   fn read(text: Str) -> NoData? {
     number = try terrain.parse_number(text)
-    if -max_no_data <= number.whole <= max_no_data {
-      NoData { written: text, number }
-    } else {
-      none
-    }
+    if not -max_no_data <= number.whole <= max_no_data { return none }
+    NoData { written: text, number }
   }
 }
 
