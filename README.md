@@ -217,9 +217,10 @@ The proofs take the files at their word. They can't tell that a survey was damag
 or that an outline isn't the real belly's (see [The input](#the-input)).
 
 Proved, for every input:
-- **The terrain** is accepted exactly when it follows the rules above and in NOTES.md, and all of its rows
-  are read, in order. A cell is unknown exactly when the file has `?` or a no-data number there. Any other
-  cell has the height that's written, times N with `--height-unit`, and is never rounded.
+- **The terrain** is accepted exactly when it follows the rules above and in NOTES.md, so never with an
+  empty cell between tabs or before a line's first tab, and all of its rows are read, in order. A cell is
+  unknown exactly when the file has `?` there, or exactly the value of a no-data number. Any other cell
+  has the height that's written, times N with `--height-unit`, and is never rounded.
 - **The same ground gives the same heights,** whichever unit an accepted terrain is written in.
 - **The lander,** once its JSON is read, keeps the file's limits, headings and feet. It's accepted exactly
   when all of these hold:
@@ -253,7 +254,7 @@ Proved, for every input:
 
 Only tested:
 - The command line, and passing the options, files and results from one step to the next. That includes
-  the numbers from `--no-data`, `--height-unit` and `--scale`.
+  the numbers from `--no-data`, `--height-unit` and `--scale`, and refusing a repeated option.
 - The exit codes, and all that's printed, since the proofs stop before an answer becomes text. That
   includes the maps' symbols, the legend's counts, the working's formulas and rounded figures, which foot
   or cell each line names, and the place and wording of each refusal.
@@ -264,6 +265,8 @@ The tests compare the whole printed report, the whole comparison and the whole o
 slow, independent models on random cases, the last also with numbers at the ends of their ranges. Another
 model checks which outlines are refused and which cells are under them, out to the greatest reach. Sample
 files are damaged by one byte in every possible way, and each copy has to be refused or read as it stands.
+A small spreadsheet is saved with every choice of empty cells, and random reports are fed back in as
+onboard maps.
 
 The claims' definitions are in src/terrain_format.stet, src/lander.stet, src/coverage.stet,
 src/resting.stet, src/hazards.stet, src/safety.stet, src/best_site.stet, src/onboard_format.stet and

@@ -16,10 +16,11 @@ import ./terrain
 
 // Maps where a four-legged lander can rest safely. Exits with 0 if a site is safe, 1 if none is,
 // and 2 for bad input. With --onboard, 1 means that an unsafe site was accepted or chosen.
-// Only --no-data may be given more than once.
+// Only --no-data may be given more than once. Its number has up to 18 digits, and 1 to 9 after any
+// point. An onboard file holds one map, and nothing else but a usual report's legend and best site.
 data Options {
-  terrain: cli.FileOrDash,  // rows of heights, with ? for unknown
-  lander: cli.File,  // the feet, belly and limits, in JSON
+  terrain: cli.FileOrDash,  // rows of heights, with ? for unknown, and no empty cells
+  lander: cli.File,  // the feet, belly and limits, in UTF-8 JSON
   site: safety.Site?,  // explain this site's verdict, in place of the map
   no_data: List<NoData>,  // read this number in the terrain as ?; a point needs --height-unit
   height_unit: terrain.HeightUnit?,  // multiply each height by N, and allow a point, as in -1.045
