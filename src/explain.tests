@@ -1,14 +1,14 @@
 import ./lander
 import ./model
+import ./sample_lander { diamond, heading, square, unit_square }
 import ./terrain
 
-const two_headings = """
-  \{"cell_size": 100, "max_tilt": \{"rise": 1, "run": 10}, "belly_height": 50, "min_clearance": 20,
-  "belly": [[0, 0], [1, 0], [1, 1], [0, 1]], "shared_belly": true,
-  "headings": [
-    \{"name": "square", "feet": [[-1, -1], [1, -1], [1, 1], [-1, 1]]},
-    \{"name": "diamond", "feet": [[0, -1], [1, 0], [0, 1], [-1, 0]]}]}
-  """
+const two_headings = sample_lander.file(
+  :strict,
+  unit_square,
+  [heading("square", square), heading("diamond", diamond)],
+  shared_belly: true,
+)
 
 fn explain_middle(grid: Str) -> Text {
   site_text(terrain.parse(grid), lander.parse(two_headings), Site { x: 1, y: 1 })

@@ -3,12 +3,9 @@ import random
 import server/scenarios { CommandResult, run_command, start_command }
 import ./comparison_model { Trial }
 import ./model
+import ./sample_lander { diamond, heading, square, unit_square }
 
-const small_lander = """
-  \{"cell_size": 100, "max_tilt": \{"rise": 1, "run": 10}, "belly_height": 50, "min_clearance": 20,
-  "belly": [[0, 0], [1, 0], [1, 1], [0, 1]],
-  "headings": [\{"name": "north", "feet": [[-1, -1], [1, -1], [1, 1], [-1, 1]]}]}
-  """
+const small_lander = sample_lander.file(:strict, unit_square, [heading("north", square)])
 
 const field = """
   0 0  0 0 0 0 0 0 0 0
@@ -89,27 +86,23 @@ test "the map, its legend and the best site match a slow model's" (seed: u64) wi
 }
 
 test "the last of 360 headings counts" with scenarios {
-  level = `{"name": "level", "feet": [[0, -1], [1, 0], [0, 1], [-1, 0]]}, `
+  headings = List.filled(359, heading("level", diamond)) + [heading("north", square)]
   with_tool(() => {
-    headings = `"shared_belly": true, "headings": [` + level.repeat(359)
-    scenarios.write_file("lander", small_lander.replace(`"headings": [`, headings))
+    scenarios.write_file(
+      "lander",
+      sample_lander.file(:strict, unit_square, headings, shared_belly: true),
+    )
     expect run_command("- lander", input: "0 0 0\n0 0 0\n0 0 0\n").stdout.starts_with("???\n?.?\n")
     expect run_command("- lander", input: "21 0 0\n0 0 0\n0 0 0\n").stdout.starts_with("???\n?T?\n")
   })
 }
 
-const long_belly = `"belly": [[-3, -1], [3, -1], [3, 1], [-3, 1]]`
-const at_0 = `{"name": "0", "feet": [[-4, -2], [4, -2], [4, 2], [-4, 2]]}`
-const at_90 = `{"name": "90", "feet": [[2, -4], [2, 4], [-2, 4], [-2, -4]]}`
-const turned_at_90 = at_90.replace("}", `, "belly": [[1, -3], [1, 3], [-1, 3], [-1, -3]]}`)
-
-// The ground under this lander's belly may rise 40 above its feet.
-fn lander_file(belly_fields: Str, headings: [Str]) -> Text {
-  """
-    \{"cell_size": 100, "max_tilt": \{"rise": 1, "run": 5}, "belly_height": 50, "min_clearance": 10,
-    {belly_fields}, "headings": [{headings.join(", ")}]}
-    """
-}
+const long_belly = "[[-3, -1], [3, -1], [3, 1], [-3, 1]]"
+const feet_at_0 = "[[-4, -2], [4, -2], [4, 2], [-4, 2]]"
+const feet_at_90 = "[[2, -4], [2, 4], [-2, 4], [-2, -4]]"
+const at_0 = heading("0", feet_at_0)
+const at_90 = heading("90", feet_at_90)
+const turned_at_90 = heading("90", feet_at_90, own_belly: "[[1, -3], [1, 3], [-1, 3], [-1, -3]]")
 
 // From the middle of this field, the boulder is under the long belly only at heading 90.
 fn run_by_boulder(lander_text: Str, options: Str = "--site 4,4") -> CommandResult {
@@ -120,16 +113,17 @@ fn run_by_boulder(lander_text: Str, options: Str = "--site 4,4") -> CommandResul
 
 test "one outline doesn't silently stand for two headings" with scenarios {
   with_tool(() => {
-    expect run_by_boulder(lander_file(long_belly, [at_0, at_90])) == refused(
+    expect run_by_boulder(sample_lander.file(:lenient, long_belly, [at_0, at_90])) == refused(
       `lander: "headings[1].belly": is needed, since an earlier heading relies on the top outline, which is never turned; give each heading its own outline, or set shared_belly to true if the top one covers the belly at every heading that has none`
     )
   })
 }
 
 test "the refusal names the second heading that relies on the top outline" with scenarios {
-  headings = [turned_at_90, at_0, at_0.replace(`"0"`, `"180"`)]
+  headings = [turned_at_90, at_0, heading("180", feet_at_0)]
+  file = sample_lander.file(:lenient, long_belly, headings, shared_belly: false)
   with_tool(() => {
-    outcome = run_by_boulder(lander_file(long_belly + `, "shared_belly": false`, headings), "")
+    outcome = run_by_boulder(file, "")
     expect outcome.exit_code == 2 and outcome.stdout == ""
     expect outcome.stderr.contains("headings[2].belly")
   })
@@ -149,10 +143,10 @@ test "a heading's own outline finds the boulder, even with shared_belly" with sc
 
     """
 
-  belly_fields = long_belly + each("", `, "shared_belly": true`)
+  shared_belly = each(none, some(true))
+  file = sample_lander.file(:lenient, long_belly, [at_0, turned_at_90], shared_belly)
   with_tool(() => {
-    expect run_by_boulder(lander_file(belly_fields, [at_0, turned_at_90]))
-      == CommandResult { exit_code: 1, stdout: expected }
+    expect run_by_boulder(file) == CommandResult { exit_code: 1, stdout: expected }
   })
 }
 
@@ -170,18 +164,15 @@ test "with shared_belly, one outline serves both headings" with scenarios {
 
     """
 
-  belly_fields = `"belly": [[-1, -1], [1, -1], [1, 1], [-1, 1]], "shared_belly": true`
+  file = sample_lander.file(:lenient, square, [at_0, at_90], shared_belly: true)
   with_tool(() => {
-    expect run_by_boulder(lander_file(belly_fields, [at_0, at_90]))
-      == CommandResult { stdout: expected }
+    expect run_by_boulder(file) == CommandResult { stdout: expected }
   })
 }
 
 // The lander stands on the corners of its 3 by 3 belly.
 fn run_on_survey(survey: Str, options: Str) -> CommandResult {
-  square = "[[-1, -1], [1, -1], [1, 1], [-1, 1]]"
-  heading = `{"name": "0", "feet": ` + square + "}"
-  scenarios.write_file("lander", lander_file(`"belly": ` + square, [heading]))
+  scenarios.write_file("lander", sample_lander.file(:lenient, square, [heading("0", square)]))
   run_command("- lander {options}", input: survey)
 }
 
@@ -1176,10 +1167,9 @@ test "every saved usual report serves as an onboard map, and no other answer doe
 }
 
 test "a saved report serves even if its nearest unsafe cell is off the map" with scenarios {
-  corner = "[[0, 0], [1, 0], [1, 1], [0, 1]]"
-  heading = `{"name": "0", "feet": ` + corner + "}"
+  file = sample_lander.file(:lenient, unit_square, [heading("0", unit_square)])
   with_tool(() => {
-    scenarios.write_file("lander", lander_file(`"belly": ` + corner, [heading]))
+    scenarios.write_file("lander", file)
     saved = run_command("- lander", input: "0 0\n0 0\n").stdout
     expect saved.contains("nearest unsafe cell: -1,0 ")
     scenarios.write_file("onboard", saved)

@@ -1,4 +1,5 @@
 import ./lander
+import ./sample_lander
 import ./terrain
 
 const corners = "[[-2, -2], [2, -2], [2, 2], [-2, 2]]"
@@ -6,11 +7,8 @@ const diamond = "[[0, -2], [2, 0], [0, 2], [-2, 0]]"
 
 // The lander may tilt by 1 in 10, and the ground under its 3 by 3 belly may rise 30 above its feet.
 fn lander_with(headings: [Str]) -> Lander {
-  entries = headings.map(feet => `{"name": "h", "feet": ` + feet + "}").join(", ")
-  lander.parse("""
-    \{"cell_size": 100, "max_tilt": \{"rise": 1, "run": 10}, "belly_height": 50, "min_clearance": 20,
-    "belly": [[-1, -1], [1, -1], [1, 1], [-1, 1]], "shared_belly": true, "headings": [{entries}]}
-    """)
+  entries = headings.map(feet => sample_lander.heading("h", feet))
+  lander.parse(sample_lander.file(:strict, sample_lander.square, entries, shared_belly: true))
 }
 
 // Judges the middle of a level 5 by 5 map, with some cells changed. They are given as offsets.
