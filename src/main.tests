@@ -1,7 +1,6 @@
 // These tests run the real main on a simulated machine.
 import random
 import server/scenarios { CommandResult, run_command, start_command }
-import ./comparison_model { Trial }
 import ./model
 import ./sample_lander { diamond, heading, square, unit_square }
 
@@ -16,12 +15,35 @@ const field = """
   0 0  0 0 0 0 0 0 ? 0
   """
 
-fn with_tool(scene: fn()) {
+// Level ground, with a rock at 3,3.
+pub const rocky_field = "0 0 0 0 0 0 0 0 0 0 0 0 0 0\n".repeat(3)
+  + "0 0 0 45 0 0 0 0 0 0 0 0 0 0\n"
+  + "0 0 0 0 0 0 0 0 0 0 0 0 0 0\n".repeat(4)
+
+pub fn with_tool(scene: fn()) {
   scenarios.run(main, autostart: false, files: [("field", field), ("lander", small_lander)], scene)
 }
 
-fn refused(message: Str) -> CommandResult {
+pub fn refused(message: Str) -> CommandResult {
   CommandResult { exit_code: 2, stderr: "footpad: {message}\n" }
+}
+
+// The lander stands on the corners of its 3 by 3 belly.
+pub fn run_on_survey(survey: Str, options: Str) -> CommandResult {
+  scenarios.write_file("lander", sample_lander.file(:lenient, square, [heading("0", square)]))
+  run_command("- lander {options}", input: survey)
+}
+
+pub fn run_onboard(survey: Str, onboard_map: Str, options: Str = "") -> CommandResult {
+  scenarios.write_file("onboard.txt", onboard_map)
+  run_on_survey(survey, "--onboard onboard.txt {options}")
+}
+
+// Level ground, apart from the cells that are listed by column and row.
+pub fn survey_of(width: Size, height: Size, level: Str, others: [(Int, Int, Str)]) -> Text {
+  var cells = List.filled(height, List<Text>.filled(width, level))
+  for (x, y, word) in others { cells[y][x] = word }
+  cells.map(row => row.join(" ") + "\n").join("")
 }
 
 test "prints the map, its legend and the best site" with scenarios {
@@ -168,12 +190,6 @@ test "with shared_belly, one outline serves both headings" with scenarios {
   with_tool(() => {
     expect run_by_boulder(file) == CommandResult { stdout: expected }
   })
-}
-
-// The lander stands on the corners of its 3 by 3 belly.
-fn run_on_survey(survey: Str, options: Str) -> CommandResult {
-  scenarios.write_file("lander", sample_lander.file(:lenient, square, [heading("0", square)]))
-  run_command("- lander {options}", input: survey)
 }
 
 test "a gap in the survey isn't the best site" with scenarios {
@@ -417,260 +433,6 @@ test "a damaged file is refused or mapped, and never crashes" (
   expect safety.survey(ground, craft).rows.size == ground.rows.size
 }
 
-// Level ground, with a rock at 3,3.
-const rocky_field = "0 0 0 0 0 0 0 0 0 0 0 0 0 0\n".repeat(3)
-  + "0 0 0 45 0 0 0 0 0 0 0 0 0 0\n"
-  + "0 0 0 0 0 0 0 0 0 0 0 0 0 0\n".repeat(4)
-
-fn run_onboard(survey: Str, onboard_map: Str, options: Str = "") -> CommandResult {
-  scenarios.write_file("onboard.txt", onboard_map)
-  run_on_survey(survey, "--onboard onboard.txt {options}")
-}
-
-test "a saved report serves as an onboard map, and passes" with scenarios {
-  expected = """
-    xxxxxxxxxxxxxx
-    x............x
-    x.xxx........x
-    x.xxx........x
-    x.xxx........x
-    x............x
-    x............x
-    xxxxxxxxxxxxxx
-
-    .  63 safe, and accepted
-    x  49 unsafe, and rejected
-    -   0 safe, but rejected with an unsafe site
-    F   0 false alarm
-    T   0 missed: too much tilt
-    C   0 missed: too little clearance
-    B   0 missed: too much tilt and too little clearance
-    ?   0 missed: unknown ground under a foot or the belly
-
-    best site: 7,3
-    nearest unsafe cell: 4,3 (squared distance 9)
-    worst miss: none
-    chosen site: 8,3 (safe, squared distance 9)
-
-    """
-
-  with_tool(() => {
-    saved = run_on_survey(rocky_field, "").stdout
-    expect run_onboard(rocky_field, saved, "--chosen 8,3") == CommandResult { stdout: expected }
-  })
-}
-
-test "each miss shows its reason, and the onboard map's reasons aren't compared" with scenarios {
-  survey = """
-    0 0 0 0 0 0 0 0 -9999 0 0 0 0 0
-    0 0 0 0 0 0 0 0 0 0 0 0 0 0
-    0 0 0 0 0 0 0 0 0 0 0 0 0 0
-    0 0 0 45 0 0 0 0 0 0 0 0 0 0
-    0 0 0 0 0 0 0 0 0 0 0 0 0 0
-    0 0 0 0 0 0 0 0 0 0 200 0 0 0
-    0 0 0 0 0 0 0 0 0 0 0 200 0 0
-    0 0 0 0 0 0 0 0 0 0 0 0 0 0
-
-    """
-
-  onboard_map =
-    "XXXXXXXXXXXXXX\r\nX..........CB?\r\n" + "X............?\r\n".repeat(5) + "TTTTTTTTTTTTTT\r\n"
-  expected = """
-    xxxxxxxxxxxxxx
-    x......???.FFx
-    x.TCT........x
-    x.CCC........x
-    x.TCT....TCT.x
-    x........CBCTx
-    x........TCBCx
-    xxxxxxxxxxxxxx
-
-    .  47 safe, and accepted
-    x  40 unsafe, and rejected
-    -   0 safe, but rejected with an unsafe site
-    F   2 false alarm
-    T   8 missed: too much tilt
-    C  10 missed: too little clearance
-    B   2 missed: too much tilt and too little clearance
-    ?   3 missed: unknown ground under a foot or the belly
-
-    best site: 11,2
-    nearest unsafe cell: 11,0 (squared distance 4)
-    worst miss: 3,3 (too little clearance, squared distance 9)
-    chosen site: 4,2 (too much tilt)
-
-    """
-
-  with_tool(() => {
-    expect run_onboard(survey, onboard_map, "--chosen 4,2 --no-data -9999")
-      == CommandResult { exit_code: 1, stdout: expected }
-  })
-}
-
-test "a rejected cell is a false alarm only if all of its sites are safe" with scenarios {
-  expected = """
-    xxxxxxxxxxxxxx
-    x------------x
-    x-xxx--------x
-    x-xxx-...FFF-x
-    x-xxx-...FFF-x
-    x-----...FFF-x
-    x------------x
-    xxxxxxxxxxxxxx
-
-    .   9 safe, and accepted
-    x  49 unsafe, and rejected
-    -  45 safe, but rejected with an unsafe site
-    F   9 false alarm
-    T   0 missed: too much tilt
-    C   0 missed: too little clearance
-    B   0 missed: too much tilt and too little clearance
-    ?   0 missed: unknown ground under a foot or the belly
-
-    best site: 7,3
-    nearest unsafe cell: 4,3 (squared distance 9)
-    worst miss: none
-
-    """
-
-  with_tool(() => {
-    expect run_onboard(rocky_field, "XXXXX\nXX.XX\nXXXXX", "--scale 3")
-      == CommandResult { stdout: expected }
-  })
-}
-
-test "an unsafe chosen site fails, even with no miss" with scenarios {
-  expected = """
-    xxxxxxxxxxxxxx
-    x------------x
-    x-xxx-......-x
-    x-xxx-......-x
-    x-xxx-......-x
-    x-----......-x
-    x------------x
-    xxxxxxxxxxxxxx
-
-    .  24 safe, and accepted
-    x  49 unsafe, and rejected
-    -  39 safe, but rejected with an unsafe site
-    F   0 false alarm
-    T   0 missed: too much tilt
-    C   0 missed: too little clearance
-    B   0 missed: too much tilt and too little clearance
-    ?   0 missed: unknown ground under a foot or the belly
-
-    best site: 7,3
-    nearest unsafe cell: 4,3 (squared distance 9)
-    worst miss: none
-    chosen site: 3,3 (too little clearance)
-
-    """
-
-  with_tool(() => {
-    expect run_onboard(
-      rocky_field,
-      "XXXXXXX\nXXX...X\nXXX...X\nXXXXXXX\n",
-      "--scale 2 --chosen 3,3",
-    ) == CommandResult { exit_code: 1, stdout: expected }
-  })
-}
-
-test "a safe chosen site passes, even if the onboard map rejects it" with scenarios {
-  with_tool(() => {
-    outcome = run_onboard(rocky_field, "X", "--scale 14 --chosen 6,4")
-    expect outcome.exit_code == 0
-    expect outcome.stdout.ends_with("\nchosen site: 6,4 (safe, squared distance 4)\n")
-  })
-}
-
-test "accepting unknown ground is a miss, and the overhang counts for nothing" with scenarios {
-  expected = """
-    ?????????
-    ?.......?
-    ?.......?
-    ?.......?
-    x---....?
-    xxxx?????
-
-    . 25 safe, and accepted
-    x  5 unsafe, and rejected
-    -  3 safe, but rejected with an unsafe site
-    F  0 false alarm
-    T  0 missed: too much tilt
-    C  0 missed: too little clearance
-    B  0 missed: too much tilt and too little clearance
-    ? 21 missed: unknown ground under a foot or the belly
-
-    best site: 2,2
-    nearest unsafe cell: 0,2 (squared distance 4)
-    worst miss: 0,0 (unknown ground under a foot or the belly, squared distance 1)
-    chosen site: 4,2 (safe, squared distance 4)
-
-    """
-
-  with_tool(() => {
-    expect run_onboard("0 0 0 0 0 0 0 0 0\n".repeat(6), "...\nX..\n", "--scale 4 --chosen 4,2")
-      == CommandResult { exit_code: 1, stdout: expected }
-  })
-}
-
-test "an onboard map passes if it rejects everything, even when no site is safe" with scenarios {
-  expected = """
-    xx
-    xx
-
-    . 0 safe, and accepted
-    x 4 unsafe, and rejected
-    - 0 safe, but rejected with an unsafe site
-    F 0 false alarm
-    T 0 missed: too much tilt
-    C 0 missed: too little clearance
-    B 0 missed: too much tilt and too little clearance
-    ? 0 missed: unknown ground under a foot or the belly
-
-    best site: none
-    worst miss: none
-
-    """
-
-  with_tool(() => {
-    expect run_onboard("0 0\n0 0\n", "X\n", "--scale 1000") == CommandResult { stdout: expected }
-  })
-}
-
-fn run_trial(trial: Trial) -> CommandResult {
-  chosen = if trial.chosen is some((x, y)) { "--chosen {x},{y}" } else { "" }
-  run_onboard(trial.survey, trial.cells.join("\n"), "--scale {trial.scale} {chosen}")
-}
-
-test "the comparison and its exit code match a slow model's" (seed: u64) with scenarios {
-  trial = Trial.new(seed)
-  with_tool(() => {
-    (stdout, exit_code) = trial.expected(run_on_survey(trial.survey, "").stdout)
-    expect run_trial(trial) == CommandResult { stdout, exit_code }
-  })
-}
-
-test "the random comparisons reach every symbol, and pass as well as fail" with scenarios {
-  with_tool(() => {
-    outcomes = List.filled_by(100, seed => run_trial(Trial.new(u64(seed))))
-    maps = outcomes.map(outcome => outcome.stdout.cut_text("\n\n").0)
-    for symbol in ".x-FTCB?".bytes { expect maps.count(map => map.bytes.has(symbol)) >= 3 }
-    expect 10 <= outcomes.count(outcome => outcome.exit_code == 0) <= 90
-  })
-}
-
-test "a bad onboard file is refused by name, with the size expected or the place" with scenarios {
-  with_tool(() => {
-    expect run_onboard(rocky_field, "XXXX\nXX.X\n", "--scale 3")
-      == refused("onboard.txt: expected a map 5 wide and 3 high, but line 1 is 4 wide")
-    expect run_onboard(rocky_field, "XXXXX\nXX0XX\nXXXXX\n", "--scale 3")
-      == refused("onboard.txt: line 2, column 3: expected one of . X T C B ?")
-    expect run_command("field lander --onboard nowhere")
-      == refused("nowhere: no such file or folder")
-  })
-}
-
 test "a missing or bad --scale is refused by name" with scenarios {
   value = each("", "0", "-1", "1001", "1.5", "two", "99999999999999999999")
   with_tool(() => {
@@ -712,13 +474,6 @@ test "options that don't go together are refused by name" with scenarios {
   with_tool(() => {
     expect run_command("field lander {options}") == refused("{message} (see --help)")
   })
-}
-
-// Level ground, apart from the cells that are listed by column and row.
-fn survey_of(width: Size, height: Size, level: Str, others: [(Int, Int, Str)]) -> Text {
-  var cells = List.filled(height, List<Text>.filled(width, level))
-  for (x, y, word) in others { cells[y][x] = word }
-  cells.map(row => row.join(" ") + "\n").join("")
 }
 
 test "in meters, a rock that's exactly at the limit passes, and a millimeter more fails"
@@ -1115,65 +870,6 @@ test "a second use of any option but --no-data is refused, even if the values ag
     expect run_on_survey("0\n", once).stderr == ""
     expect run_on_survey("0\n", "{once} {name}{each(" ", "=")}{value}")
       == refused("{name} was given twice (see --help)")
-  })
-}
-
-const not_summary =
-  "after the empty line that ends the map, expected only the usual report's legend and best site"
-
-test "a second map in an onboard file isn't passed over" with scenarios {
-  survey = "0 0 0\n0 45 0\n0 0 0\n"
-  failing = "XXX\nX.X\nXXX\n"
-  with_tool(() => {
-    expect run_onboard(survey, "XXX\nXXX\nXXX\n\n{failing}")
-      == refused("onboard.txt: line 5: {not_summary}")
-    saved = run_on_survey(survey, "").stdout
-    expect run_onboard(survey, "{saved}\n{failing}")
-      == refused("onboard.txt: line 13: {not_summary}")
-  })
-}
-
-test "a failing comparison doesn't pass as an onboard map" with scenarios {
-  survey = "0 0 0\n0 45 0\n0 0 0\n"
-  with_tool(() => {
-    failed = run_onboard(survey, "...\n...\n...\n")
-    expect failed.exit_code == 1 and failed.stdout.starts_with("???\n?C?\n???\n\n")
-    expect run_onboard(survey, failed.stdout) == refused("onboard.txt: line 5: {not_summary}")
-  })
-}
-
-test "every saved usual report serves as an onboard map, and no other answer does" (seed: u64)
-    with scenarios {
-  sample = model.Case.new(seed)
-  (width, height) = sample.size()
-  with_tool(() => {
-    scenarios.write_file("field", sample.terrain_file())
-    scenarios.write_file("lander", sample.lander_file())
-    usual = run_command("field lander").stdout
-    scenarios.write_file("onboard", usual)
-    score = run_command("field lander --onboard onboard")
-    expect score.exit_code == 0 and score.stderr == ""
-
-    // With every site accepted, the comparison's marks are all characters of an onboard map.
-    scenarios.write_file("onboard", (".".repeat(width) + "\n").repeat(height))
-    compared = run_command("field lander --onboard onboard").stdout
-    explained = run_command("field lander --site 0,0").stdout
-    for other in [compared, explained, usual + usual, usual + explained] {
-      scenarios.write_file("onboard", other)
-      outcome = run_command("field lander --onboard onboard")
-      expect outcome.exit_code == 2 and outcome.stdout == ""
-    }
-  })
-}
-
-test "a saved report serves even if its nearest unsafe cell is off the map" with scenarios {
-  file = sample_lander.file(:lenient, unit_square, [heading("0", unit_square)])
-  with_tool(() => {
-    scenarios.write_file("lander", file)
-    saved = run_command("- lander", input: "0 0\n0 0\n").stdout
-    expect saved.contains("nearest unsafe cell: -1,0 ")
-    scenarios.write_file("onboard", saved)
-    expect run_command("- lander --onboard onboard", input: "0 0\n0 0\n").exit_code == 0
   })
 }
 
