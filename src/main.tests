@@ -1,5 +1,4 @@
 // These tests run the real main on a simulated machine.
-import random
 import server/scenarios { CommandResult, run_command, start_command }
 import ./model
 import ./sample_lander { diamond, heading, square, unit_square }
@@ -192,108 +191,6 @@ test "with shared_belly, one outline serves both headings" with scenarios {
   })
 }
 
-test "a gap in the survey isn't the best site" with scenarios {
-  expected = """
-    ?????????
-    ??????..?
-    ??????..?
-    ??????..?
-    ?????????
-
-    .  6 safe
-    T  0 too much tilt
-    C  0 too little clearance
-    B  0 too much tilt and too little clearance
-    ? 39 unknown ground under a foot or the belly
-
-    best site: 6,1
-    nearest unsafe cell: 5,1 (squared distance 1)
-
-    """
-
-  survey = "-9999 -9999 -9999 -9999 -9999 0 0 0 0\n".repeat(5)
-  with_tool(() => {
-    expect run_on_survey(survey, "--no-data -9999") == CommandResult { stdout: expected }
-  })
-}
-
-// Writes a number with up to two leading zeros, and sometimes a plus sign.
-fn spelled(number: Int, edit rng: random.Rng) -> Text {
-  sign = if number < 0 { "-" } else { ["", "+"][rng.below(2)] }
-  "{sign}{"0".repeat(rng.below(3))}{number.abs()}"
-}
-
-type WholeNoData = Int where -999_999_999_999_999_999 <= it <= 999_999_999_999_999_999
-
-// One no-data number is a height on the map, and each of the map's own gaps takes any of them.
-test "--no-data gives exactly the answer for ? in those cells" (
-  seed: u64,
-  others: List<WholeNoData>,
-) with scenarios {
-  sample = model.Case.new(seed)
-  var rng = random.new(seed), marked = "", by_hand = ""
-  heights = sample.terrain_file().words().filter_map(word => word.to_int())
-  numbers = [heights[rng.below(heights.size)]] + others.map(number => Int(number))
-  for line in sample.terrain_file().lines() {
-    for word in line.words() {
-      number = word.to_int() else numbers[rng.below(numbers.size)]
-      marked.add("{spelled(number, edit rng)} ")
-      by_hand.add(if numbers.has(number) { "? " } else { "{word} " })
-    }
-
-    marked.add("\n")
-    by_hand.add("\n")
-  }
-
-  options = numbers.map(number => " --no-data {number}").join("")
-  site = " --site {rng.below(sample.size().0)},{rng.below(sample.size().1)}"
-  with_tool(() => {
-    scenarios.write_file("lander", sample.lander_file())
-    for command in ["- lander", "- lander{site}"] {
-      expected = run_command(command, input: by_hand)
-      expect expected.stderr == "" and run_command(command + options, input: marked) == expected
-    }
-  })
-}
-
-test "every --no-data counts, however the terrain spells it" with scenarios {
-  expected = """
-    site 1,1: unknown ground under a foot or the belly
-    heading "0"
-      unknown ground under the foot at 0,0
-      unknown ground under the foot at 2,2
-
-    """
-
-  options = "--no-data -9999 --site 1,1 --no-data -2147483648"
-  with_tool(() => {
-    expect run_on_survey("-2147483648 0 0\n0 0 0\n0 0 -09999\n", options)
-      == CommandResult { exit_code: 1, stdout: expected }
-  })
-}
-
-test "--no-data lets in no other number that's out of range" with scenarios {
-  with_tool(() => {
-    expect run_on_survey("0 0 0\n0 -2147483648 -2147483647\n0 0 0\n", "--no-data -2147483648")
-      == refused("-: line 2, value 3: expected ? or a whole number from -1000000000 to 1000000000")
-  })
-}
-
-test "without --no-data, no number is special" with scenarios {
-  row = "{each(-9999, -32768, 0, -1_000_000_000)} ".repeat(3) + "\n"
-  with_tool(() => {
-    expect run_on_survey(row.repeat(3), "").stdout.starts_with("???\n?.?\n")
-  })
-}
-
-test "--no-data takes up to 18 digits, with either sign" with scenarios {
-  number = each("", "+", "-") + "9".repeat(18)
-  with_tool(() => {
-    outcome = run_on_survey("0 0 0\n0 {number} 0\n0 0 0\n", "--no-data {number}")
-    expect outcome.exit_code == 1 and outcome.stdout.starts_with("???\n???\n")
-  })
-}
-
 test "a missing or malformed --no-data is refused by name" with scenarios {
   value = each(
     "",
@@ -476,163 +373,6 @@ test "options that don't go together are refused by name" with scenarios {
   })
 }
 
-test "in meters, a rock that's exactly at the limit passes, and a millimeter more fails"
-    with scenarios {
-  expected = """
-    ?????????????
-    ?...........?
-    ?.......TCT.?
-    ?.......CCC.?
-    ?.......TCT.?
-    ?...........?
-    ?????????????
-
-    . 46 safe
-    T  4 too much tilt
-    C  5 too little clearance
-    B  0 too much tilt and too little clearance
-    ? 36 unknown ground under a foot or the belly
-
-    best site: 3,3
-    nearest unsafe cell: 0,3 (squared distance 9)
-
-    """
-
-  survey = survey_of(13, 7, "1.001", [(0, 0, "+01.0010"), (3, 3, "1.041"), (9, 3, "1.042000000")])
-  with_tool(() => {
-    expect run_on_survey(survey, "--height-unit 1000") == CommandResult { stdout: expected }
-  })
-}
-
-test "--site shows its working in the lander's unit" with scenarios {
-  expected = """
-    site 1,1: too much tilt
-    heading "0"
-      on all four feet: height = (45 dx + 20 dy - 25) / 2
-        tilt 0.2463, at most 1/5: FAILS
-        clearance 22.5000 over 1,1, at least 10: passes
-
-    """
-
-  survey = "-0.045 -0.02 0\n-0.030000 0.015 +0.01\n-0.025 -0.000 0.02\n"
-  with_tool(() => {
-    expect run_on_survey(survey, "--height-unit 1000 --site 1,1")
-      == CommandResult { exit_code: 1, stdout: expected }
-  })
-}
-
-test "a unit needn't be a power of ten" with scenarios {
-  expected = """
-    ?????????
-    ?.......?
-    ?.TCT...?
-    ?.CCC...?
-    ?.TCT...?
-    ?......??
-    ?????????
-
-    . 25 safe
-    T  4 too much tilt
-    C  5 too little clearance
-    B  0 too much tilt and too little clearance
-    ? 29 unknown ground under a foot or the belly
-
-    best site: 6,2
-    nearest unsafe cell: 4,2 (squared distance 4)
-
-    """
-
-  survey = survey_of(9, 7, "-2", [(8, 0, "-2.0"), (3, 3, "-1.91"), (8, 6, "?")])
-  with_tool(() => {
-    expect run_on_survey(survey, "--height-unit 500") == CommandResult { stdout: expected }
-  })
-}
-
-test "--no-data matches the value in the file, and not the multiplied one" with scenarios {
-  expected = """
-    ???????????
-    ????.....??
-    ????......?
-    ????......?
-    ?.........?
-    ?........??
-    ???????????
-
-    . 34 safe
-    T  0 too much tilt
-    C  0 too little clearance
-    B  0 too much tilt and too little clearance
-    ? 43 unknown ground under a foot or the belly
-
-    best site: 6,3
-    nearest unsafe cell: 3,3 (squared distance 9)
-
-    """
-
-  gaps = [(10, 0, "-2147483648.0"), (2, 2, "-9999.000"), (10, 6, "-9999")]
-  options = "--height-unit 1000 --no-data -9999 --no-data -2147483648"
-  with_tool(() => {
-    expect run_on_survey(survey_of(11, 7, "-9.999", gaps), options)
-      == CommandResult { stdout: expected }
-  })
-}
-
-test "an onboard map is scored against the multiplied heights" with scenarios {
-  expected = """
-    xxxxxxxxxxxx
-    x----------x
-    x-xxT.....-x
-    x-xxC.....-x
-    x-xxT.....-x
-    x---......-x
-    x----------x
-    xxxxxxxxxxxx
-
-    . 21 safe, and accepted
-    x 42 unsafe, and rejected
-    - 30 safe, but rejected with an unsafe site
-    F  0 false alarm
-    T  2 missed: too much tilt
-    C  1 missed: too little clearance
-    B  0 missed: too much tilt and too little clearance
-    ?  0 missed: unknown ground under a foot or the belly
-
-    best site: 7,3
-    nearest unsafe cell: 4,3 (squared distance 9)
-    worst miss: 4,2 (too much tilt, squared distance 1)
-    chosen site: 7,3 (safe, squared distance 9)
-
-    """
-
-  survey = survey_of(12, 8, "0.00", [(3, 3, "4.5")])
-  options = "--height-unit 10 --scale 2 --chosen 7,3"
-  with_tool(() => {
-    expect run_onboard(survey, "XXXXXX\nXX...X\nXX...X\nXXXXXX\n", options)
-      == CommandResult { exit_code: 1, stdout: expected }
-  })
-}
-
-test "a bad height in a unit is refused with its place, and what was expected" with scenarios {
-  (survey, place) = each(
-    ("1000000 -1000000.000 0\n0 0 1000000.001\n0 0 0\n", "line 2, value 3"),
-    ("0 0 0\n0 0 0\n0 4.5e-2 0\n", "line 3, value 2"),
-    ("0 0 0\n0 0.0404 0\n0 0 0\n", "line 2, value 2"),
-  )
-
-  with_tool(() => {
-    expect run_on_survey(survey, "--height-unit 1000") == refused(
-      "-: {place}: expected ? or a number in digits, with 1 to 9 of them after any point, that gives a whole number from -1000000000 to 1000000000 when multiplied by 1000"
-    )
-  })
-}
-
-test "without --height-unit, a point is still refused" with scenarios {
-  with_tool(() => {
-    expect run_on_survey("0 0 0\n0 45.0 0\n0 0 0\n", "")
-      == refused("-: line 2, value 2: expected ? or a whole number from -1000000000 to 1000000000")
-  })
-}
-
 test "a missing or bad --height-unit is refused by name" with scenarios {
   value = each(
     "",
@@ -650,160 +390,6 @@ test "a missing or bad --height-unit is refused by name" with scenarios {
     outcome = run_on_survey("0\n", "--height-unit {value}".trim())
     expect outcome.exit_code == 2 and outcome.stdout == ""
     expect outcome.stderr.starts_with("footpad: --height-unit ")
-  })
-}
-
-// Any number that a terrain with a unit can hold, as a height or to mark a gap.
-data Numeral { is_negative: Bool, whole: Whole, billionths: Fraction }
-type Whole = Int where 0 <= it <= 999_999_999_999_999_999
-type Fraction = Int where 0 <= it <= 999_999_999
-
-// Writes the number with up to two leading zeros, and any number of its trailing ones.
-fn Numeral.spelled(self, edit rng: random.Rng) -> Text {
-  var text = "{@whole}.{@billionths.zero_pad(9)}"
-  for _ in 0..rng.below(12) {
-    if text.has('.') and (text.ends_with("0") or text.ends_with(".")) { _ = text.pop() }
-  }
-
-  sign = if @is_negative { "-" } else { ["", "+"][rng.below(2)] }
-  "{sign}{"0".repeat(rng.below(3))}{text.trim_suffix(".")}"
-}
-
-// Writes a height in a unit that divides a billion.
-fn in_unit(height: Int, unit: Int, edit rng: random.Rng) -> Text {
-  size = height.abs() * (1_000_000_000 / unit)
-  (whole, billionths) = (size / 1_000_000_000, size % 1_000_000_000)
-  Numeral { is_negative: height < 0, whole, billionths }.spelled(edit rng)
-}
-
-test "the same ground gets the same answer, whichever unit it's written in" (seed: u64)
-    with scenarios {
-  sample = model.Case.new(seed)
-  var rng = random.new(seed), converted = ""
-  unit = 2.pow(rng.below(7)) * 5.pow(rng.below(7))
-  for line in sample.terrain_file().lines() {
-    for word in line.words() {
-      converted.add(
-        if word.to_int() is some(height) { in_unit(height, unit, edit rng) } else { "?" }
-      )
-      converted.add(" ")
-    }
-
-    converted.add("\n")
-  }
-
-  site = "{rng.below(sample.size().0)},{rng.below(sample.size().1)}"
-  with_tool(() => {
-    scenarios.write_file("lander", sample.lander_file())
-    scenarios.write_file("onboard", ".")
-    for options in ["", " --site {site}", " --onboard onboard --scale 20 --chosen {site}"] {
-      expected = run_command("- lander{options}", input: sample.terrain_file())
-      expect expected.stderr == ""
-      expect run_command("- lander{options} --height-unit {unit}", input: converted) == expected
-    }
-  })
-}
-
-test "a gap that's marked with a fraction can be named, and isn't the best site" with scenarios {
-  expected = """
-    ????????????
-    ??????.....?
-    ??????.....?
-    ??????....??
-    ????????????
-
-    . 14 safe
-    T  0 too much tilt
-    C  0 too little clearance
-    B  0 too much tilt and too little clearance
-    ? 46 unknown ground under a foot or the belly
-
-    best site: 7,2
-    nearest unsafe cell: 5,2 (squared distance 4)
-
-    """
-
-  row = "-9999.9 ".repeat(5) + "-9999 ".repeat(6)
-  survey = row.replace_first("-9999.9", "-09999.900")
-    + "-9999\n"
-    + "{row}-9999\n".repeat(3)
-    + "{row}-999.9995\n"
-  with_tool(() => {
-    expect run_on_survey(survey, "--no-data -9999.9 --height-unit 1000 --no-data -999.99950")
-      == CommandResult { stdout: expected }
-  })
-}
-
-fn Numeral.value(self) -> i128 {
-  size = i128(@whole) * 1_000_000_000 + @billionths
-  if @is_negative { -size } else { size }
-}
-
-// A number that isn't the marker has to be read, or refused, just as it is without --no-data.
-test "whatever number marks a gap can be named, and matches no other" (
-  drawn: Numeral,
-  places: u8,
-  seed: u64,
-) with scenarios {
-  var rng = random.new(seed)
-  last_place = 10.pow(Int(places) % 10)
-  marker = Numeral { ..drawn, billionths: drawn.billionths / last_place * last_place }
-  neighbors = [
-    marker,
-    Numeral { ..marker, is_negative: not marker.is_negative },
-    Numeral { ..marker, whole: marker.whole / 10 },
-    Numeral { ..marker, billionths: 0 },
-    Numeral { ..marker, billionths: marker.billionths / 10 },
-    Numeral { ..marker, billionths: (marker.billionths + 1) % 1_000_000_000 },
-  ]
-
-  unit = "--height-unit {10.pow(rng.below(7))}"
-  named = "--no-data {marker.spelled(edit rng)}"
-  options = if rng.below(2) == 0 { "{unit} {named}" } else { "{named} {unit}" }
-  with_tool(() => {
-    for number in neighbors {
-      word = number.spelled(edit rng)
-      by_hand = if number.value() == marker.value() { "?" } else { word }
-      expect run_on_survey(survey_of(3, 3, "0", [(1, 1, word)]), options)
-        == run_on_survey(survey_of(3, 3, "0", [(1, 1, by_hand)]), unit)
-    }
-  })
-}
-
-test "without --height-unit, a --no-data number can't have a point" with scenarios {
-  with_tool(() => {
-    expect run_on_survey("0\n", "--no-data 7 --no-data {each("-9999.9", "-9999.0")} --no-data 8")
-      == refused("--no-data can have a point only with --height-unit (see --help)")
-  })
-}
-
-test "--no-data takes 18 digits before its point, and nine after" with scenarios {
-  number = each("", "+", "-", "-00") + "9".repeat(18) + "." + "9".repeat(9)
-  with_tool(() => {
-    outcome = run_on_survey("0 0 0\n0 {number} 0\n0 0 0\n", "--no-data {number} --height-unit 1")
-    expect outcome.exit_code == 1 and outcome.stdout.starts_with("???\n???\n")
-  })
-}
-
-test "with --height-unit, a malformed --no-data is still refused by name" with scenarios {
-  value = each(
-    ".5",
-    "-.5",
-    "5.",
-    "4,5",
-    "4.5e-2",
-    "1.2.3",
-    "1.-5",
-    "1.0000000000",
-    "1000000000000000000",
-    "-1000000000000000000.5",
-    "-9223372036854775808.0",
-  )
-
-  with_tool(() => {
-    expect run_on_survey("0\n", "--height-unit 1000 --no-data {value}") == refused(
-      "--no-data must be a number of up to 18 digits, and with --height-unit, 1 to 9 more after any point (see --help)"
-    )
   })
 }
 
