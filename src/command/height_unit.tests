@@ -126,7 +126,7 @@ test "a bad height in a unit is refused with its place, and what was expected" w
   })
 }
 
-test "without --height-unit, a point is still refused" with scenarios {
+test "without --height-unit, a point is refused" with scenarios {
   with_tool(() => {
     expect run_on_survey("0 0 0\n0 45.0 0\n0 0 0\n", "")
       == refused("-: line 2, value 2: expected ? or a whole number from -1000000000 to 1000000000")

@@ -3,7 +3,7 @@ import random
 import server/scenarios { CommandResult, run_command }
 import ../main { refused, run_on_survey, survey_of, with_tool }
 import ../model
-import ./numerals { Numeral, spelled }
+import ./numerals { Numeral }
 
 test "a gap in the survey isn't the best site" with scenarios {
   expected = """
@@ -82,7 +82,8 @@ test "--no-data gives exactly the answer for ? in those cells" (
   for line in sample.terrain_file().lines() {
     for word in line.words() {
       number = word.to_int() else numbers[rng.below(numbers.size)]
-      marked.add("{spelled(number, edit rng)} ")
+      numeral = Numeral { is_negative: number < 0, whole: number.abs(), billionths: 0 }
+      marked.add("{numeral.spelled(edit rng, allows_point: false)} ")
       by_hand.add(if numbers.has(number) { "? " } else { "{word} " })
     }
 
@@ -175,7 +176,7 @@ test "without --height-unit, a --no-data number can't have a point" with scenari
   })
 }
 
-test "with --height-unit, a malformed --no-data is still refused by name" with scenarios {
+test "with --height-unit, a malformed --no-data is refused with what was expected" with scenarios {
   value = each(
     ".5",
     "-.5",

@@ -17,55 +17,29 @@ test "the help gives the usage and each option on a line" with scenarios {
   })
 }
 
-test "a missing or malformed --no-data is refused by name" with scenarios {
-  value = each(
-    "",
-    "--site 1,1",
-    "-9999.5",
-    "1e3",
-    "1_000",
-    "0x10",
-    "1,2",
-    "-",
-    "+-5",
-    "1000000000000000000",
-    "-1000000000000000000",
-    "99999999999999999999",
+const too_large = "99999999999999999999"
+
+// "" leaves the value out, and so does another option in its place.
+test "a missing or malformed value is refused by its option's name" with scenarios {
+  (option, values) = each<(Str, List<Str>)>(
+    ("--no-data", ["", "--site 1,1", "-9999.5", "1e3", "1_000", "0x10", "1,2", "-", "+-5"]),
+    ("--no-data", ["1000000000000000000", "-1000000000000000000", too_large]),
+    (
+      "--height-unit",
+      ["", "--site 0,0", "0", "-1", "1000001", "0.5", "1000.0", "1e3", "mm", too_large],
+    ),
+    ("--scale", ["", "0", "-1", "1001", "1.5", "two", too_large]),
+    ("--chosen", ["3", "1,2,3", "-1,2", "a,b", "99999999999999999999,0"]),
   )
 
   with_tool(() => {
-    outcome = run_on_survey("0 0 0\n".repeat(3), "--no-data {value}".trim())
-    expect outcome.exit_code == 2 and outcome.stdout == ""
-    expect outcome.stderr.starts_with("footpad: --no-data ")
-  })
-}
-
-test "a missing or bad --scale is refused by name" with scenarios {
-  value = each("", "0", "-1", "1001", "1.5", "two", "99999999999999999999")
-  with_tool(() => {
-    outcome = run_onboard("0\n", "X\n", "--scale {value}")
-    expect outcome.exit_code == 2 and outcome.stdout == ""
-    expect outcome.stderr.starts_with("footpad: --scale ")
-  })
-}
-
-test "a missing or bad --height-unit is refused by name" with scenarios {
-  value = each(
-    "",
-    "--site 0,0",
-    "0",
-    "-1",
-    "1000001",
-    "0.5",
-    "1000.0",
-    "1e3",
-    "mm",
-    "99999999999999999999",
-  )
-  with_tool(() => {
-    outcome = run_on_survey("0\n", "--height-unit {value}".trim())
-    expect outcome.exit_code == 2 and outcome.stdout == ""
-    expect outcome.stderr.starts_with("footpad: --height-unit ")
+    scenarios.write_file("onboard.txt", "X\n")
+    needed = if option == "--scale" or option == "--chosen" { "--onboard onboard.txt" } else { "" }
+    for value in values {
+      outcome = run_on_survey("0\n", "{needed} {option} {value}".trim())
+      expect outcome.exit_code == 2 and outcome.stdout == ""
+      expect outcome.stderr.starts_with("footpad: {option} ")
+    }
   })
 }
 
@@ -86,10 +60,6 @@ test "--chosen has to name a site of the terrain, and not of the overhang" with 
     outside = each("14,0", "0,8")
     expect run_onboard(rocky_field, ".", "--scale 20 --chosen {outside}")
       == refused("--chosen {outside} is off the map, which ends at 13,7")
-    for malformed in ["3", "1,2,3", "-1,2", "a,b", "99999999999999999999,0"] {
-      outcome = run_onboard(rocky_field, ".", "--scale 20 --chosen {malformed}")
-      expect outcome.exit_code == 2 and outcome.stderr.starts_with("footpad: --chosen ")
-    }
   })
 }
 
