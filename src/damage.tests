@@ -1,4 +1,4 @@
-// Damaged copies of a file, for the tests of both readers.
+// Damaged copies of a file, for the tests that read a terrain, a lander or an onboard map.
 
 // Returns the file cut off at a position, without the byte there, and with each possible byte in
 // its place and before it.

@@ -1,5 +1,6 @@
 // Terrain and lander files that are refused, and output that can't be written.
 import server/scenarios { CommandResult, run_command, start_command }
+import ../damage
 import ../lander
 import ../main { field, refused, run_on_survey, small_lander, with_tool }
 import ../safety
@@ -69,32 +70,20 @@ test "a lander file in Windows-1252 is refused with the line of its first bad by
   })
 }
 
-// Changes one byte of a text, or cuts it off there.
-fn damage(text: Str, position: u16, new_byte: u8?) -> List<u8> {
-  var bytes = copy text.bytes
-  index = Int(position) % bytes.size
-  if new_byte is some(byte) { bytes[index] = byte } else { bytes.truncate(index) }
-  bytes
+test "a damaged terrain is refused or mapped, and never crashes" {
+  craft = lander.parse(small_lander)
+  for damaged in damage.copies_damaged_at(field, each(0..field.size)) {
+    ground = terrain.parse(damaged) catch _ { continue }
+    expect safety.survey(ground, craft).rows.size == ground.rows.size
+  }
 }
 
-test "a damaged file is refused or mapped, and never crashes" (
-  position: u16,
-  new_byte: u8?,
-  is_terrain: Bool,
-) {
-  ground = terrain.parse(
-    if is_terrain { damage(field, position, new_byte) } else { copy field.bytes }
-  ) catch _ {
-    return
+test "a damaged lander file is refused or mapped, and never crashes" {
+  ground = terrain.parse(field)
+  for damaged in damage.copies_damaged_at(small_lander, each(0..small_lander.size)) {
+    craft = lander.parse(damaged) catch _ { continue }
+    expect safety.survey(ground, craft).rows.size == ground.rows.size
   }
-
-  craft = lander.parse(
-    if is_terrain { copy small_lander.bytes } else { damage(small_lander, position, new_byte) }
-  ) catch _ {
-    return
-  }
-
-  expect safety.survey(ground, craft).rows.size == ground.rows.size
 }
 
 test "lost output exits with 3" with scenarios {
