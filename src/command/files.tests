@@ -4,6 +4,7 @@ import ../damage
 import ../lander
 import ../main { field, refused, run_on_survey, small_lander, with_tool }
 import ../safety
+import ../sample_lander { heading, square }
 import ../terrain
 
 test "bad input prints no map, and names the file and the place" with scenarios {
@@ -39,6 +40,22 @@ test "a spreadsheet's empty row or column is refused with its place" with scenar
   })
 }
 
+test "a height that would need rounding is reported before a later empty cell" with scenarios {
+  with_tool(() => {
+    outcome = run_on_survey("0\t0\t0\t0\n0\t0.0455\t\t0\n0\t0\t0\t0\n", "--height-unit 1000")
+    expect outcome.exit_code == 2 and outcome.stdout == ""
+    expect outcome.stderr.contains("line 2, value 2: expected ? or a number in digits")
+  })
+}
+
+test "a row that begins with #N/A is refused, at a line that counts the comments" with scenarios {
+  with_tool(() => {
+    outcome = run_on_survey("# survey\n0 0 0\n#N/A 900 0\n0 0 0\n0 0 0\n", "")
+    expect outcome.exit_code == 2 and outcome.stdout == ""
+    expect outcome.stderr.contains("line 3: begins with neither a height nor a comment")
+  })
+}
+
 test "tabs in a comment, or one after a row's last value, mark no empty cell" with scenarios {
   expected = """
     ??????
@@ -59,6 +76,19 @@ test "tabs in a comment, or one after a row's last value, mark no empty cell" wi
   survey = "\t#\t\tby hand\r\n0\t0\t0\t0\t0\t0\t\r\n  \r\n0 \t 45\t0\t0\t0\t0\r\n\r\n 0\t0 0\t0\t0\t?\t\r\n"
   with_tool(() => {
     expect run_on_survey(survey, "") == CommandResult { stdout: expected }
+  })
+}
+
+test "a heading's own outline is refused if it crosses itself" with scenarios {
+  crossed = heading("90", square, own_belly: "[[-1, -1], [1, -1], [-1, 1], [1, 1]]")
+  with_tool(() => {
+    scenarios.write_file("lander", sample_lander.file(:lenient, square, [
+      heading("0", square),
+      crossed,
+    ]))
+    expect run_command("- lander", input: "0 0 0\n".repeat(3)) == refused(
+      `lander: "headings[1].belly": the outline crosses or touches itself; list its corners in order`
+    )
   })
 }
 

@@ -48,6 +48,54 @@ test "a saved report serves even if its nearest unsafe cell is off the map" with
   })
 }
 
+test "a saved report serves with CR LF at the end of each line" with scenarios {
+  saved = """
+    ...?
+    ...?
+    ...?
+    ????
+
+    .  9 safe
+    T  0 too much tilt
+    C  0 too little clearance
+    B  0 too much tilt and too little clearance
+    ?  7 unknown ground under a foot or the belly
+
+    best site: 1,1
+    nearest unsafe cell: -1,1 (squared distance 4)
+
+    """
+
+  expected = """
+    ...x
+    ...x
+    ...x
+    xxxx
+
+    .  9 safe, and accepted
+    x  7 unsafe, and rejected
+    -  0 safe, but rejected with an unsafe site
+    F  0 false alarm
+    T  0 missed: too much tilt
+    C  0 missed: too little clearance
+    B  0 missed: too much tilt and too little clearance
+    ?  0 missed: unknown ground under a foot or the belly
+
+    best site: 1,1
+    nearest unsafe cell: -1,1 (squared distance 4)
+    worst miss: none
+
+    """
+
+  file = sample_lander.file(:lenient, unit_square, [heading("0", unit_square)])
+  with_tool(() => {
+    scenarios.write_file("field", "0 0 0 0\n".repeat(4))
+    scenarios.write_file("lander", file)
+    scenarios.write_file("onboard", saved.replace("\n", "\r\n"))
+    expect run_command("field lander --onboard onboard") == CommandResult { stdout: expected }
+  })
+}
+
 test "every saved usual report serves as an onboard map, and no other answer does" (seed: u64)
     with scenarios {
   sample = model.Case.new(seed)
