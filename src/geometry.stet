@@ -11,6 +11,9 @@ pub type Height = Int where -max_height <= it <= max_height
 pub type Length = Int where 0 <= it <= max_height
 pub type CellSize = Int where 1 <= it <= 1_000_000
 
+// How many of the lander's units make one of the terrain's.
+pub type HeightUnit = Int where 1 <= it <= 1_000_000
+
 // A tilt, as so much rise over so much run.
 pub data Slope is Json { rise: Rise, run: Run }
 pub type Rise = Int where 0 <= it <= 1_000_000

@@ -7,7 +7,9 @@ import parallel
 import system
 import ./best_site
 import ./comparison
+import ./decimal
 import ./explain
+import ./geometry
 import ./lander
 import ./onboard
 import ./report
@@ -23,7 +25,7 @@ data Options {
   lander: cli.File,  // the feet, belly and limits, in UTF-8 JSON
   site: safety.Site?,  // explain this site's verdict, in place of the map
   no_data: List<NoData>,  // read this number in the terrain as ?; a point needs --height-unit
-  height_unit: terrain.HeightUnit?,  // multiply each height by N, and allow a point, as in -1.045
+  height_unit: geometry.HeightUnit?,  // multiply each height by N, and allow a point, as in -1.045
   onboard: cli.File?,  // score this onboard hazard map, in place of the map
   scale: onboard.Scale?,  // each onboard cell covers K by K sites, or just one if left out
   chosen: safety.Site?,  // the site that the onboard software picked, in terrain cells
@@ -37,7 +39,7 @@ data Options {
 const max_no_data = 999_999_999_999_999_999  // The limit is on the digits before any point.
 
 // The text is kept because even -9999.0 needs --height-unit.
-data NoData { written: Text, number: terrain.Number }
+data NoData { written: Text, number: decimal.Number }
   where -max_no_data <= number.whole <= max_no_data
 
 NoData is Shown {
@@ -49,7 +51,7 @@ NoData is FromText {
     "must be a number of up to 18 digits, and with --height-unit, 1 to 9 more after any point"
 
   fn read(text: Str) -> NoData? {
-    number = try terrain.parse_number(text)
+    number = try decimal.parse(text)
     if not -max_no_data <= number.whole <= max_no_data { return none }
     NoData { written: text, number }
   }

@@ -1,5 +1,6 @@
 // The height grid, and its file: a line for each row, with a number or ? for each cell.
-import ./geometry { Height, max_height }
+import ./decimal { Number }
+import ./geometry { Height, HeightUnit, max_height }
 import ./terrain_format
 
 part proofs/terrain
@@ -17,9 +18,6 @@ pub fn Terrain.height_at(self, x: Int, y: Int) -> Height? {
   cell = try row.get(x)
   if cell == unknown { none } else { Int(cell) }
 }
-
-// How many of the lander's units make one of the terrain's.
-pub type HeightUnit = Int where 1 <= it <= 1_000_000
 
 // What the numbers in a file stand for.
 pub data Notation {
@@ -64,50 +62,13 @@ fn has_line_break(content: [u8]) -> Bool {
     or content.contains("\u{2029}")
 }
 
-const billion = 1_000_000_000
-
-// Both parts have the number's sign, so -1.5 is -1 and -500,000,000 billionths.
-pub data Number { whole: Int, billionths: Billionths } where whole.sign() * billionths.sign() >= 0
-pub type Billionths = Int where -billion < it < billion
-
-// Reading a survey in meters takes a tenth longer if this isn't inline.
-pub inline fn parse_number(word: [u8]) -> Number? {
-  spec written = terrain_format.billionths_of(word, true)
-  claim if result is some(number) { written == number.in_billionths() }
-
-  // Only a number that's far too large is given up on.
-  claim if result is none and written is some(n) { n.abs() > Int.max_value() * billion }
-
-  (before_point, after_point) = word.cut('.')
-  proof if after_point is some(tail) { joined_number(before_point, tail) }
-  whole = try before_point.to_int()
-  digits = after_point else return Number { whole, billionths: 0 }
-  if digits.size > 9 { return none }
-  fraction = (try digits.parse_digits(10)) * 10.pow(9 - digits.size)
-
-  // The sign comes from the text, since the whole part of -0.5 has none.
-  Number { whole, billionths: if word.starts_with("-") { -fraction } else { fraction } }
-}
-
-// Returns none unless the product is exactly a height. Rounding either way could hide a hazard.
-fn Number.times(self, unit: HeightUnit) -> Height? {
-  spec product = @in_billionths() * unit
-  claim (result is not none)
-    == (product % billion == 0 and -billion <= product / billion <= billion)
-  claim if result is some(height) { height * billion == product }
-
-  whole = try Height.of(@whole)  // No unit brings a larger one back into range.
-  if @billionths * unit % billion != 0 { return none }
-  Height.of(whole * unit + @billionths * unit / billion)
-}
-
 fn parse_cell(word: [u8], notation: Notation) -> Cell? {
   claim (result is not none) == terrain_format.is_cell(word, notation)
   claim if result is some(cell) { terrain_format.spells(word, cell, notation) }
 
   if word == "?".bytes { return unknown }
   if notation.unit is some(unit) {
-    number = try parse_number(word)
+    number = try decimal.parse(word)
     if notation.no_data.has(number) { return unknown }
     return i32(try number.times(unit))
   }

@@ -304,7 +304,7 @@ test "a height that doesn't multiply to a whole number is refused, and never rou
 }
 
 fn numbers(words: Str) -> Set<Number> {
-  Set.of(words.words().map(word => parse_number(word) else panic("it isn't a number")))
+  Set.of(words.words().map(word => decimal.parse(word) else panic("it isn't a number")))
 }
 
 test "a no-data number is compared before multiplying, however large it is" {

@@ -15,13 +15,16 @@ pub spec fn is_row(line: [u8]) -> Bool { line.trim().size > 0 and not is_comment
 
 pub spec fn words_of(line: [u8]) -> [List<u8>] { line.trim().word_list() }
 
-const billion = 1_000_000_000
+// These repeat the code's constants on purpose, so that a slip in one of those can't be proved
+// right.
+const billionths_in_one = 1_000_000_000
+const height_limit = 1_000_000_000
 
 // The word's number, in billionths. With a point, that's the whole number which is left when the
 // point is moved nine places to the right.
 pub spec fn billionths_of(word: [u8], allows_point: Bool) -> Int? {
   (before, after) = word.cut('.')
-  digits = after else return (try parsed_int(word)) * billion
+  digits = after else return (try parsed_int(word)) * billionths_in_one
   if not allows_point or parsed_int(before) is none or not 1 <= digits.size <= 9 { return none }
   (try parsed_int(before + digits)) * 10.power(9 - digits.size)
 }
@@ -45,8 +48,8 @@ pub spec fn is_gap(word: [u8], notation: Notation) -> Bool {
 pub spec fn is_cell(word: [u8], notation: Notation) -> Bool {
   is_gap(word, notation)
     or (as_multiplied(word, notation) is some(n)
-      and n % billion == 0
-      and -billion <= n / billion <= billion)
+      and n % billionths_in_one == 0
+      and -height_limit <= n / billionths_in_one <= height_limit)
 }
 
 // Besides LF, these are all the characters after which Unicode says that a line has to end.
@@ -96,7 +99,7 @@ pub spec fn spells(word: [u8], cell: Cell, notation: Notation) -> Bool {
   if is_gap(word, notation) {
     cell == terrain.unknown
   } else {
-    cell != terrain.unknown and as_multiplied(word, notation) == Int(cell) * billion
+    cell != terrain.unknown and as_multiplied(word, notation) == Int(cell) * billionths_in_one
   }
 }
 
