@@ -1,7 +1,7 @@
 import ./lander
 import ./model
 import ./sample_lander { diamond, heading, square, unit_square }
-import ./terrain
+import ./terrain_reader
 
 const two_headings = sample_lander.file(
   :strict,
@@ -11,7 +11,7 @@ const two_headings = sample_lander.file(
 )
 
 fn explain_middle(grid: Str) -> Text {
-  site_text(terrain.parse(grid), lander.parse(two_headings), Site { x: 1, y: 1 })
+  site_text(terrain_reader.parse(grid), lander.parse(two_headings), Site { x: 1, y: 1 })
 }
 
 test "shows each resting plane at each heading" {
@@ -53,7 +53,7 @@ test "a heading's name stays on its line, and can't steer the terminal" {
   )
 
   craft = lander.parse(two_headings.replace("square", written))
-  text = site_text(terrain.parse("0"), craft, Site { x: 0, y: 0 })
+  text = site_text(terrain_reader.parse("0"), craft, Site { x: 0, y: 0 })
   expect text.lines()[1] == "heading \"{shown}\""
 }
 
@@ -76,7 +76,8 @@ test "any plane's figures can be shown" (stance: Stance, limits: Limits) {
 // Also checks, without the model, that the lines below the verdict give the same reasons as it
 // does.
 fn expect_working_matches(sample: model.Case, sites: [Site]) {
-  (ground, craft) = (terrain.parse(sample.terrain_file()), lander.parse(sample.lander_file()))
+  (ground, craft) =
+    (terrain_reader.parse(sample.terrain_file()), lander.parse(sample.lander_file()))
   for site in sites {
     text = site_text(ground, craft, site)
     expect text == sample.expected_working(site.x, site.y)

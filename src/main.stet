@@ -15,6 +15,7 @@ import ./onboard
 import ./report
 import ./safety
 import ./terrain
+import ./terrain_reader { Notation }
 
 // Maps where a four-legged lander can rest safely. Exits with 0 if a site is safe, 1 if none is,
 // and 2 for bad input. With --onboard, 1 means that an unsafe site was accepted or chosen.
@@ -71,12 +72,12 @@ Options is cli.Cli {
 data BadInput { message: Text }
 data Answer { text: Text, is_safe: Bool }
 
-fn read_terrain(file: cli.FileOrDash, notation: terrain.Notation) -> terrain.Terrain {
+fn read_terrain(file: cli.FileOrDash, notation: Notation) -> terrain.Terrain {
   source = io.reader_or_stdin(file.path()).read_all() catch e {
     fail BadInput { message: e.unquoted() }
   }
 
-  terrain.parse(source, notation) catch e { fail BadInput { message: "{file.text()}: {e}" } }
+  terrain_reader.parse(source, notation) catch e { fail BadInput { message: "{file.text()}: {e}" } }
 }
 
 fn read_lander(file: cli.File) -> lander.Lander {
@@ -160,7 +161,7 @@ fn answer_for_onboard(
 fn run(options: Options) -> Answer {
   craft = read_lander(options.lander)
   no_data = Set.of(options.no_data.map(marker => marker.number))
-  ground = read_terrain(options.terrain, terrain.Notation { no_data, unit: options.height_unit })
+  ground = read_terrain(options.terrain, Notation { no_data, unit: options.height_unit })
   if options.onboard is some(file) {
     answer_for_onboard(
       ground,

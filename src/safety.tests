@@ -1,6 +1,6 @@
 import ./lander
 import ./sample_lander
-import ./terrain
+import ./terrain_reader
 
 const corners = "[[-2, -2], [2, -2], [2, 2], [-2, 2]]"
 const diamond = "[[0, -2], [2, 0], [0, 2], [-2, 0]]"
@@ -15,7 +15,7 @@ fn lander_with(headings: [Str]) -> Lander {
 fn verdict_with(changes: [(Int, Int, Str)], headings: [Str] = [corners]) -> Verdict {
   var cells = List.filled(5, List<Str>.filled(5, "0"))
   for (x, y, word) in changes { cells[y + 2][x + 2] = word }
-  ground = terrain.parse(cells.map(row => row.join(" ")).join("\n"))
+  ground = terrain_reader.parse(cells.map(row => row.join(" ")).join("\n"))
   judge(ground, lander_with(headings), Site { x: 2, y: 2 })
 }
 
@@ -63,7 +63,7 @@ test "unknown ground counts only under a foot or the belly, and outranks other r
 }
 
 test "a site whose feet would be off the map is unknown" {
-  rows = survey(terrain.parse("0 0 0 0 0 0\n".repeat(5)), lander_with([corners])).rows
+  rows = survey(terrain_reader.parse("0 0 0 0 0 0\n".repeat(5)), lander_with([corners])).rows
   expect rows.map(row => row.map(verdict => "{Char(verdict.symbol)}").join(""))
     == ["??????", "??????", "??..??", "??????", "??????"]
 }

@@ -5,7 +5,7 @@ import ../lander
 import ../main { field, refused, run_on_survey, small_lander, with_tool }
 import ../safety
 import ../sample_lander { heading, square }
-import ../terrain
+import ../terrain_reader
 
 test "bad input prints no map, and names the file and the place" with scenarios {
   with_tool(() => {
@@ -103,13 +103,13 @@ test "a lander file in Windows-1252 is refused with the line of its first bad by
 test "a damaged terrain is refused or mapped, and never crashes" {
   craft = lander.parse(small_lander)
   for damaged in damage.copies_damaged_at(field, each(0..field.size)) {
-    ground = terrain.parse(damaged) catch _ { continue }
+    ground = terrain_reader.parse(damaged) catch _ { continue }
     expect safety.survey(ground, craft).rows.size == ground.rows.size
   }
 }
 
 test "a damaged lander file is refused or mapped, and never crashes" {
-  ground = terrain.parse(field)
+  ground = terrain_reader.parse(field)
   for damaged in damage.copies_damaged_at(small_lander, each(0..small_lander.size)) {
     craft = lander.parse(damaged) catch _ { continue }
     expect safety.survey(ground, craft).rows.size == ground.rows.size

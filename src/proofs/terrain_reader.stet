@@ -1,4 +1,4 @@
-part of terrain
+part of terrain_reader
 
 // A tab that marks an empty cell begins the line, or comes straight after a tab or a space.
 proof fn empty_cell_shows(line: [u8], at: Int) {
