@@ -18,8 +18,7 @@ pub type ParseError =
   | stray_line_break(line: Int)
   | stray_hash(line: Int)
   | empty_cell(line: Int, value: Int)
-  | bad_height(line: Int, value: Int)
-  | bad_height_in_unit(line: Int, value: Int, unit: HeightUnit)
+  | bad_height(line: Int, value: Int, unit: HeightUnit?)
   | uneven_row(line: Int, found: Int, expected: Int)
 
 pub ParseError is Shown {
@@ -30,8 +29,8 @@ pub ParseError is Shown {
       :stray_hash(line) => "line {line}: begins with neither a height nor a comment; write ? for unknown ground, or a space after a comment's #"
       :empty_cell(line, value) =>
         "line {line}, value {value}: is an empty cell; write ? for unknown ground"
-      :bad_height(line, value) => "line {line}, value {value}: expected ? or a whole number from {-max_height} to {max_height}"
-      :bad_height_in_unit(line, value, unit) => "line {line}, value {value}: expected ? or a number in digits, with 1 to 9 of them after any point, that gives a whole number from {-max_height} to {max_height} when multiplied by {unit}"
+      :bad_height(line, value, none) => "line {line}, value {value}: expected ? or a whole number from {-max_height} to {max_height}"
+      :bad_height(line, value, some(unit)) => "line {line}, value {value}: expected ? or a number in digits, with 1 to 9 of them after any point, that gives a whole number from {-max_height} to {max_height} when multiplied by {unit}"
       :uneven_row(line, found, expected) =>
         "line {line}: this row's length is {found}, but the first row's is {expected}"
     }
@@ -66,6 +65,13 @@ fn parse_cell(word: [u8], notation: Notation) -> Cell? {
   i32(height)
 }
 
+// Says why a word that isn't a cell is refused. A first word such as #note may have been meant as a
+// comment, so its message covers that too.
+fn refusal_for(word: [u8], line: Int, value: Int, notation: Notation) -> ParseError {
+  if value == 1 and word.starts_with("#") { return :stray_hash(line: line) }
+  :bad_height(line: line, value: value, unit: notation.unit)
+}
+
 fn parse_row(content: [u8], line_number: Int, notation: Notation) -> List<Cell> {
   claim succeeds == every word in content.word_list() { terrain_format.is_cell(word, notation) }
   claim if succeeds {
@@ -74,13 +80,8 @@ fn parse_row(content: [u8], line_number: Int, notation: Notation) -> List<Cell> 
 
   var row = List<Cell>()
   for word in content.words() {
-    cell = parse_cell(word, notation) else {
-      if content.starts_with("#") { fail ParseError.stray_hash(line: line_number) }
-      value = row.size + 1
-      unit = notation.unit else fail ParseError.bad_height(line: line_number, value: value)
-      fail ParseError.bad_height_in_unit(line: line_number, value: value, unit: unit)
-    }
-
+    cell =
+      parse_cell(word, notation) else fail refusal_for(word, line_number, row.size + 1, notation)
     row.push(cell)
   }
 
@@ -138,6 +139,8 @@ pub fn parse(source: [u8], notation: Notation = Notation {}) -> Terrain {
     if has_line_break(content) { fail ParseError.stray_line_break(line: line_number) }
     if is_comment(content) { continue }
     if find_empty_cell(line) is some(tab) {
+      // A bad value before the tab is the line's first mistake, so it's reported instead. If
+      // there's none, counting the values gives the empty cell's place.
       earlier = parse_row(line[..tab].trim(), line_number, notation)
       fail ParseError.empty_cell(line: line_number, value: earlier.size + 1)
     }

@@ -19,7 +19,7 @@ test "anything but a whole number in range is refused, with its place" {
     "-1000000001",
     "99999999999999999999",
   )
-  expect parse("# note\n1 2\n3 {word}\n") fails ParseError.bad_height(line: 3, value: 2)
+  expect parse("# note\n1 2\n3 {word}\n") fails ParseError.bad_height(line: 3, value: 2, unit: none)
 }
 
 expect parse("1 2\n3\n") fails ParseError.uneven_row(line: 2, found: 1, expected: 2)
@@ -46,6 +46,12 @@ test "a comment may hold any character but a line break" {
     expect reading_of("# a{character}b\n7\n")
       == if is_break { :mistake(1) } else { :heights([[7]]) }
   }
+}
+
+test "a # is taken for a mistyped comment only at the start of a line's first value" {
+  expect parse("1\n  #note\t\t2") fails ParseError.stray_hash(line: 2)
+  expect parse("1 #note") fails ParseError.bad_height(line: 1, value: 2, unit: none)
+  expect parse("\t#note") fails ParseError.empty_cell(line: 1, value: 1)
 }
 
 test "a row that begins with a spreadsheet's #N/A isn't skipped as a comment" {
@@ -105,8 +111,7 @@ fn reading_of(source: [u8], notation: Notation = Notation {}) -> Reading {
       :stray_line_break(line)
         | :stray_hash(line)
         | :empty_cell(line, _)
-        | :bad_height(line, _)
-        | :bad_height_in_unit(line, _, _)
+        | :bad_height(line, _, _)
         | :uneven_row(line, _, _) => :mistake(line)
     }
   }
@@ -172,7 +177,7 @@ test "an empty cell is refused with the place that its value would have had" {
 }
 
 test "of an empty cell and a bad value, the first is reported" {
-  expect parse("1\tx\t\t4") fails ParseError.bad_height(line: 1, value: 2)
+  expect parse("1\tx\t\t4") fails ParseError.bad_height(line: 1, value: 2, unit: none)
   expect parse("1\t\tx\t4") fails ParseError.empty_cell(line: 1, value: 2)
   expect parse("1\t2\t3\n4\t\t6") fails ParseError.empty_cell(line: 2, value: 2)
 }
@@ -264,9 +269,11 @@ test "with a unit, any other spelling is refused, with its place" {
     "nan",
   )
 
-  expect parse("# note\n1 2\n3 {word}\n", Notation {
+  expect parse("# note\n1 2\n3 {word}\n", Notation { unit: 1000 }) fails ParseError.bad_height(
+    line: 3,
+    value: 2,
     unit: 1000,
-  }) fails ParseError.bad_height_in_unit(line: 3, value: 2, unit: 1000)
+  )
 }
 
 // One below the lowest height is how a Cell says that it's unknown.
@@ -314,6 +321,7 @@ test "without a unit, even a no-data number can't have a point" {
   expect parse("-9999.0", Notation { no_data: numbers("-9999") }) fails ParseError.bad_height(
     line: 1,
     value: 1,
+    unit: none,
   )
 }
 
