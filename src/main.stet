@@ -7,15 +7,15 @@ import parallel
 import system
 import ./best_site
 import ./comparison
-import ./decimal
 import ./explain
 import ./geometry
 import ./lander
+import ./notation { NoData, Notation }
 import ./onboard
 import ./report
 import ./safety
 import ./terrain
-import ./terrain_reader { Notation }
+import ./terrain_reader
 
 // Maps where a four-legged lander can rest safely. Exits with 0 if a site is safe, 1 if none is,
 // and 2 for bad input. With --onboard, 1 means that an unsafe site was accepted or chosen.
@@ -36,27 +36,6 @@ data Options {
     onboard is none or site is none, "--site can't be used with --onboard",
     height_unit is not none or no_data.all(marker => not marker.written.has('.')),
     "--no-data can have a point only with --height-unit"
-
-const max_no_data = 999_999_999_999_999_999  // The limit is on the digits before any point.
-
-// The text is kept because even -9999.0 needs --height-unit.
-data NoData { written: Text, number: decimal.Number }
-  where -max_no_data <= number.whole <= max_no_data
-
-NoData is Shown {
-  fn text(self) -> Text { @written }
-}
-
-NoData is FromText {
-  misfit =
-    "must be a number of up to 18 digits, and with --height-unit, 1 to 9 more after any point"
-
-  fn read(text: Str) -> NoData? {
-    number = try decimal.parse(text)
-    if not -max_no_data <= number.whole <= max_no_data { return none }
-    NoData { written: text, number }
-  }
-}
 
 Options is cli.Cli {
   terrain as "TERRAIN",

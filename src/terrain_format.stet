@@ -1,6 +1,6 @@
 // What a terrain file may hold and what it means, for claims.
+import ./notation { Notation }
 import ./terrain { Cell }
-import ./terrain_reader { Notation }
 
 pub spec fn lines_of(source: [u8]) -> [List<u8>] {
   (source.strip_prefix("\u{feff}") else source).parts('\n')

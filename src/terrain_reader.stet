@@ -1,16 +1,11 @@
 // Reads a terrain's file: a line for each row, with a number or ? for each cell.
 import ./decimal { Number }
 import ./geometry { Height, HeightUnit, max_height }
+import ./notation { Notation }
 import ./terrain { Cell, Terrain, unknown }
 import ./terrain_format
 
 part proofs/terrain_reader
-
-// What the numbers in a file stand for.
-pub data Notation {
-  no_data: Set<Number> = Set(),  // These are read as ?, even if they wouldn't make a height.
-  unit: HeightUnit? = none,      // With any unit, even 1, a number may have a point.
-}
 
 // Lines and a line's values are counted from 1.
 pub type ParseError =
@@ -48,6 +43,7 @@ fn has_line_break(content: [u8]) -> Bool {
     or content.contains("\u{2029}")
 }
 
+// A gap is looked for first, since a no-data number needn't make a height.
 fn parse_cell(word: [u8], notation: Notation) -> Cell? {
   claim (result is not none) == terrain_format.is_cell(word, notation)
   claim if result is some(cell) { terrain_format.spells(word, cell, notation) }
@@ -59,10 +55,11 @@ fn parse_cell(word: [u8], notation: Notation) -> Cell? {
     return i32(try number.times(unit))
   }
 
-  number = try word.to_int()
-  if notation.no_data.has(Number { whole: number, billionths: 0 }) { return unknown }
-  height = try Height.of(number)
-  i32(height)
+  // These are the same steps, for a number that has no point and needs no multiplying. Sending it
+  // through `times` instead makes reading a terrain about a tenth more work.
+  whole = try word.to_int()
+  if notation.no_data.has(Number { whole, billionths: 0 }) { return unknown }
+  i32(try Height.of(whole))
 }
 
 // Says why a word that isn't a cell is refused. A first word such as #note may have been meant as a
