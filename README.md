@@ -269,5 +269,5 @@ A small spreadsheet is saved with every choice of empty cells, and random report
 onboard maps.
 
 The claims' definitions are in src/terrain_format.stet, src/lander.stet, src/coverage.stet,
-src/resting.stet, src/hazards.stet, src/safety.stet, src/best_site.stet, src/onboard_format.stet and
+src/resting.stet, src/hazards.stet, src/safety.stet, src/distances.stet, src/onboard_format.stet and
 src/comparison.stet. [NOTES.md](NOTES.md) has the rules that the spec leaves out.

@@ -1,7 +1,12 @@
 // Finds the site that's farthest from any unsafe cell, by exact straight-line distance.
 //
 // It works a row at a time. Each column offers its unsafe cell that's nearest to the row, and each
-// site in the row then takes the nearest of those offers.
+// site in the row then takes the nearest of those offers. distances.stet defines what its claims
+// promise.
+import ./distances {
+  AnyCell, has_unsafe_within, is_measured, is_nearest_unsafe, is_preferred, is_unsafe, squared_to,
+  wins_ties,
+}
 import ./safety { SafetyMap, Site }
 
 part proofs/best_site
@@ -12,36 +17,8 @@ pub type Coordinate = Int where -1 <= it <= 1 << 56
 
 pub data Best { site: Point, nearest_unsafe: Point, squared_distance: i128 }
 
-// Any cell at all, for claims.
-pub spec data AnyCell { x: Int, y: Int }
-
-// The squared distance from (x, y) to (u, v), for claims.
-pub spec fn gap(x: Int, y: Int, u: Int, v: Int) -> Int { (u - x) * (u - x) + (v - y) * (v - y) }
-
-pub spec fn span(x: Int, y: Int, cell: Point) -> Int { gap(x, y, cell.x, cell.y) }
-
-pub spec fn is_unsafe(map: SafetyMap, x: Int, y: Int) -> Bool {
-  y < 0 or y >= map.rows.size or x < 0 or x >= map.rows[y].size or map.rows[y][x] is not :safe
-}
-
-// The cell is nearer to (x, y) than (u, v) is. A tie goes to the left, and then to the highest.
-pub spec fn is_preferred(x: Int, y: Int, cell: Point, u: Int, v: Int) -> Bool {
-  span(x, y, cell) < gap(x, y, u, v)
-    or (span(x, y, cell) == gap(x, y, u, v) and (cell.x < u or (cell.x == u and cell.y <= v)))
-}
-
-pub spec fn is_nearest_unsafe(map: SafetyMap, x: Int, y: Int, cell: Point) -> Bool {
-  is_unsafe(map, cell.x, cell.y) and every other: AnyCell {
-    if is_unsafe(map, other.x, other.y) { is_preferred(x, y, cell, other.x, other.y) }
-  }
-}
-
-pub spec fn has_unsafe_within(map: SafetyMap, x: Int, y: Int, limit: Int) -> Bool {
-  any cell: Point { is_unsafe(map, cell.x, cell.y) and span(x, y, cell) <= limit }
-}
-
 fn squared_distance(a: Point, b: Point) -> i128 {
-  claim result == span(a.x, a.y, b)
+  claim result == squared_to(a.x, a.y, b)
 
   (across, down) = (a.x - b.x, a.y - b.y)
   i128(across) * across + i128(down) * down
@@ -157,24 +134,6 @@ pub fn measure(map: SafetyMap, site: Site) -> i128 {
   squared_distance(Point { x: site.x, y: site.y }, nearest_unsafe)
 }
 
-// The site is safe, and its nearest unsafe cell and the distance to it are true.
-pub spec fn is_measured(map: SafetyMap, best: Best) -> Bool {
-  not is_unsafe(map, best.site.x, best.site.y)
-    and is_nearest_unsafe(map, best.site.x, best.site.y, best.nearest_unsafe)
-    and best.squared_distance == span(best.site.x, best.site.y, best.nearest_unsafe)
-}
-
-// Every candidate before this site in reading order is nearer to an unsafe cell.
-pub spec fn wins_ties(map: SafetyMap, is_candidate: fn(Int, Int) -> Bool, best: Best) -> Bool {
-  every y in 0..map.rows.size {
-    every x in 0..map.width {
-      if is_candidate(x, y) and (y < best.site.y or (y == best.site.y and x < best.site.x)) {
-        has_unsafe_within(map, x, y, best.squared_distance - 1)
-      }
-    }
-  }
-}
-
 // Returns none if no site is safe. A tie goes to the highest row, and then to the leftmost site.
 pub fn find(map: SafetyMap) -> Best? {
   claim if result is some(best) { is_measured(map, best) }
@@ -227,7 +186,7 @@ pub fn find_among(map: SafetyMap, is_candidate: pure fn(Int, Int) -> Bool) -> Be
 
       site = Point { x, y }
       distance = squared_distance(site, nearest_unsafe)
-      proof no_gap_means_same_cell(x, y, nearest_unsafe)
+      proof no_distance_means_same_cell(x, y, nearest_unsafe)
       if distance > (best?.squared_distance else 0) and is_candidate(x, y) {
         proof farther_site_wins_ties(map, is_candidate, best, Best {
           site,

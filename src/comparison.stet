@@ -1,5 +1,6 @@
 // Scores an onboard map against the reference, a site at a time.
-import ./best_site { AnyCell, Point, gap }
+import ./best_site { Point }
+import ./distances { AnyCell }
 import ./onboard { OnboardMap }
 import ./safety { SafetyMap, Site, Verdict }
 
@@ -166,7 +167,7 @@ pub spec fn is_missed(reference: SafetyMap, map: OnboardMap, x: Int, y: Int) -> 
 // Everything off the terrain counts as rejected.
 pub spec fn has_rejected_within(map: OnboardMap, x: Int, y: Int, limit: Int) -> Bool {
   any cell: Point {
-    not map.accepts(cell.x, cell.y) and gap(x, y, cell.x, cell.y) <= limit
+    not map.accepts(cell.x, cell.y) and distances.squared_between(x, y, cell.x, cell.y) <= limit
   }
 }
 
@@ -183,7 +184,7 @@ pub spec fn is_measured(reference: SafetyMap, map: OnboardMap, miss: Miss) -> Bo
 // The map as the onboard software sees it. Its reasons aren't kept, so they're all unknown.
 fn believed(map: OnboardMap) -> SafetyMap {
   claim result.width == map.width and result.rows.size == map.height
-  claim every x: Int, y: Int { best_site.is_unsafe(result, x, y) == not map.accepts(x, y) }
+  claim every x: Int, y: Int { distances.is_unsafe(result, x, y) == not map.accepts(x, y) }
 
   rows = List.filled_by(map.height, y => List.filled_by(map.width, x => {
     if map.accepts(x, y) { Verdict.safe } else { Verdict.unknown }
@@ -226,8 +227,8 @@ pub data Choice { site: Site, verdict: Verdict, squared_distance: i128 }
 pub fn judge_choice(reference: SafetyMap, site: Site) -> Choice {
   proved require site.x < reference.width, site.y < reference.rows.size
   claim result.site == site and result.verdict == reference.rows[site.y][site.x]
-  claim best_site.has_unsafe_within(reference, site.x, site.y, result.squared_distance)
-  claim not best_site.has_unsafe_within(reference, site.x, site.y, result.squared_distance - 1)
+  claim distances.has_unsafe_within(reference, site.x, site.y, result.squared_distance)
+  claim not distances.has_unsafe_within(reference, site.x, site.y, result.squared_distance - 1)
 
   Choice {
     site,

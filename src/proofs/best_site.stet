@@ -19,7 +19,7 @@ spec fn is_by_column(offers: [Point]) -> Bool {
 spec fn beats(offers: [Point], x: Int, y: Int, winner: Int, from: Int, to: Int) -> Bool {
   0 <= winner < offers.size and every index in 0..offers.size {
     if from <= index < to {
-      span(x, y, offers[winner]) + Int(index < winner) <= span(x, y, offers[index])
+      squared_to(x, y, offers[winner]) + Int(index < winner) <= squared_to(x, y, offers[index])
     }
   }
 }
@@ -85,8 +85,8 @@ proof fn best_offer_is_nearest(
   }
 }
 
-proof fn no_gap_means_same_cell(x: Int, y: Int, cell: Point) {
-  claim if span(x, y, cell) <= 0 { cell.x == x and cell.y == y }
+proof fn no_distance_means_same_cell(x: Int, y: Int, cell: Point) {
+  claim if squared_to(x, y, cell) <= 0 { cell.x == x and cell.y == y }
 }
 
 spec fn is_no_better(map: SafetyMap, found: Best?, x: Int, y: Int) -> Bool {
