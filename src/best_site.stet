@@ -40,6 +40,22 @@ fn next_opening(map: SafetyMap, x: Size, y: Size, previous: Opening) -> Opening 
   Opening { above: previous.below, below }
 }
 
+// Returns every column's opening around row -1, where a sweep down the map begins. That row is just
+// off the map, and so unsafe, which makes it both ends of an opening with nothing between them.
+fn openings_above(map: SafetyMap) -> List<Opening> {
+  claim are_openings(map, -1, result)
+
+  List.filled(map.width, Opening { above: -1, below: -1 })
+}
+
+// Moves the sweep down to row y.
+fn next_openings(map: SafetyMap, y: Size, previous: [Opening]) -> List<Opening> {
+  proved require are_openings(map, y - 1, previous)
+  claim are_openings(map, y, result)
+
+  List.filled_by(map.width, x => next_opening(map, x, y, previous[x]))
+}
+
 fn Opening.nearest_end(self, y: Size) -> Coordinate {
   if y - @above <= @below - y { @above } else { @below }
 }
@@ -125,10 +141,8 @@ pub fn measure(map: SafetyMap, site: Site) -> i128 {
   claim has_unsafe_within(map, site.x, site.y, result)
   claim not has_unsafe_within(map, site.x, site.y, result - 1)
 
-  var openings = List.filled(map.width, Opening { above: -1, below: -1 })
-  for y in 0..site.y + 1 {
-    openings = List.filled_by(map.width, x => next_opening(map, x, y, openings[x]))
-  }
+  var openings = openings_above(map)
+  for y in 0..site.y + 1 { openings = next_openings(map, y, openings) }
 
   nearest_unsafe = nearest_unsafe_cells(map, openings, site.y)[site.x]
   squared_distance(Point { x: site.x, y: site.y }, nearest_unsafe)
@@ -175,9 +189,9 @@ pub fn find_among(map: SafetyMap, is_candidate: pure fn(Int, Int) -> Bool) -> Be
   }
 
   var best: Best? = none
-  var openings = List.filled(map.width, Opening { above: -1, below: -1 })
+  var openings = openings_above(map)
   for y in 0..map.rows.size {
-    openings = List.filled_by(map.width, x => next_opening(map, x, y, openings[x]))
+    openings = next_openings(map, y, openings)
     for x, nearest_unsafe in nearest_unsafe_cells(map, openings, y) {
       invariant is_best_before(map, is_candidate, best, x, y)
       invariant if best is some(found) {
