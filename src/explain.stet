@@ -18,13 +18,14 @@ fn four_places(count: i128) -> Text {
 fn tilt_text(plane: Plane, cell_size: CellSize) -> Text {
   squared = (i128(plane.per_x) * plane.per_x + i128(plane.per_y) * plane.per_y) * 100_000_000
   root = (1 << 60).partition_point(guess => i128(guess) * guess < squared)
-  four_places(root.ceil_div(plane.scale * cell_size))
+  four_places(root.ceil_div(plane.divisor * cell_size))
 }
 
 // The room between the belly and a cell, rounded down.
 fn clearance_text(plane: Plane, cell: BellyCell, limits: Limits) -> Text {
-  scaled = plane.scaled_gap(cell.at.x, cell.at.y, cell.ground) + plane.scale * limits.belly_height
-  four_places((i128(scaled) * 10_000).floor_div(plane.scale))
+  scaled =
+    plane.scaled_room(cell.at.x, cell.at.y, cell.ground) + plane.divisor * limits.belly_height
+  four_places((i128(scaled) * 10_000).floor_div(plane.divisor))
 }
 
 fn term_text(value: Base) -> Text {
@@ -33,9 +34,9 @@ fn term_text(value: Base) -> Text {
 
 // The plane in lowest terms, so that one plane always has one text.
 fn plane_text(plane: Plane) -> Text {
-  common = plane.scale.gcd(plane.per_x).gcd(plane.per_y).gcd(plane.base)
+  common = plane.divisor.gcd(plane.per_x).gcd(plane.per_y).gcd(plane.base)
   sum = "{plane.per_x / common} dx {term_text(plane.per_y / common)} dy {term_text(plane.base / common)}"
-  if plane.scale == common { sum } else { "({sum}) / {plane.scale / common}" }
+  if plane.divisor == common { sum } else { "({sum}) / {plane.divisor / common}" }
 }
 
 fn place_text(site: Site, at: Offset) -> Text { "{site.x + at.x},{site.y + at.y}" }

@@ -58,10 +58,10 @@ test "a heading's name stays on its line, and can't steer the terminal" {
 }
 
 test "figures are rounded against the lander" {
-  expect tilt_text(Plane { per_x: 1, per_y: -1, base: 0, scale: 1 }, 1) == "1.4143"
-  expect tilt_text(Plane { per_x: 3, per_y: 4, base: 0, scale: 2 }, 10) == "0.2500"
+  expect tilt_text(Plane { per_x: 1, per_y: -1, base: 0, divisor: 1 }, 1) == "1.4143"
+  expect tilt_text(Plane { per_x: 3, per_y: 4, base: 0, divisor: 2 }, 10) == "0.2500"
 
-  plane = Plane { per_x: 0, per_y: 0, base: 2, scale: 3 }
+  plane = Plane { per_x: 0, per_y: 0, base: 2, divisor: 3 }
   limits = lander.parse(two_headings).limits
   expect clearance_text(plane, BellyCell { at: Offset { x: 0, y: 0 }, ground: 0 }, limits)
     == "50.6666"

@@ -49,7 +49,10 @@ Options is cli.Cli {
 }
 
 data BadInput { message: Text }
-data Answer { text: Text, is_safe: Bool }
+
+// `passes` gives the exit code. A map passes if some site is safe, and --site if that one is. A
+// comparison passes if no unsafe site is accepted or chosen, even if no site is safe.
+data Answer { text: Text, passes: Bool }
 
 fn read_terrain(file: cli.FileOrDash, notation: Notation) -> terrain.Terrain {
   source = io.reader_or_stdin(file.path()).read_all() catch e {
@@ -86,14 +89,14 @@ fn check_on_map(option: Str, site: safety.Site, ground: terrain.Terrain) {
 fn answer_for_map(ground: terrain.Terrain, craft: lander.Lander) -> Answer {
   map = safety.survey(ground, craft)
   best = best_site.find(map)
-  Answer { text: report.full_text(map, best), is_safe: best is not none }
+  Answer { text: report.full_text(map, best), passes: best is not none }
 }
 
 fn answer_for_site(ground: terrain.Terrain, craft: lander.Lander, site: safety.Site) -> Answer {
   check_on_map("--site", site, ground)
   Answer {
     text: explain.site_text(ground, craft, site),
-    is_safe: safety.judge(ground, craft, site) == :safe,
+    passes: safety.judge(ground, craft, site) == :safe,
   }
 }
 
@@ -107,7 +110,7 @@ fn answer_for_onboard(
 
   // The harm that must never happen, in terms of the ground and not the marks: a pass, though the
   // lander couldn't rest safely at a site that the onboard software accepted or chose.
-  claim if succeeds and result.is_safe {
+  claim if succeeds and result.passes {
     every y in 0..map.height {
       every x in 0..map.width {
         if map.accepts(x, y) { safety.is_right(:safe, ground, craft, x, y) }
@@ -115,7 +118,7 @@ fn answer_for_onboard(
     }
   }
 
-  claim if succeeds and result.is_safe and chosen is some(site) {
+  claim if succeeds and result.passes and chosen is some(site) {
     safety.is_right(:safe, ground, craft, site.x, site.y)
   }
 
@@ -133,7 +136,7 @@ fn answer_for_onboard(
 
   Answer {
     text: report.comparison_text(marks, best, worst, choice),
-    is_safe: comparison.passes(reference, map, chosen),
+    passes: comparison.passes(reference, map, chosen),
   }
 }
 
@@ -179,5 +182,5 @@ fn main() -> u8 {
     return io.report(2, "footpad: {system.unquoted_line(e.message)}")
   }
 
-  print(answer.text, if answer.is_safe { 0 } else { 1 })
+  print(answer.text, if answer.passes { 0 } else { 1 })
 }

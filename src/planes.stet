@@ -7,28 +7,30 @@ part proofs/planes
 // A footpad, and the height of the ground under it.
 pub data Foot { at: Offset, ground: Height }
 
-// Over the offset (x, y), the plane's height is exactly (per_x * x + per_y * y + base) / scale.
-pub data Plane { per_x: Gradient, per_y: Gradient, base: Base, scale: Scale }
+// Over the offset (x, y), the plane's height is exactly (per_x * x + per_y * y + base) / divisor.
+pub data Plane { per_x: Gradient, per_y: Gradient, base: Base, divisor: Divisor }
 
 // These are the most that three feet can give, so they limit no input.
 pub type Gradient = Int where -8_000_000_000_000 <= it <= 8_000_000_000_000
 pub type Base = Int where -24_000_000_000_000_000 <= it <= 24_000_000_000_000_000
-pub type Scale = Int where 1 <= it <= 8_000_000
+pub type Divisor = Int where 1 <= it <= 8_000_000
 
 // How far the ground may rise above a plane. It's negative if the ground has to stay below it.
 pub type Allowance = Height
 
-pub spec fn Plane.exact(self) -> AnyPlane { AnyPlane { a: @per_x, b: @per_y, c: @base, d: @scale } }
+pub spec fn Plane.exact(self) -> AnyPlane {
+  AnyPlane { a: @per_x, b: @per_y, c: @base, d: @divisor }
+}
 
-// Returns how far the plane is above ground of the given height, times the plane's scale.
-pub fn Plane.scaled_gap(self, x: Reach, y: Reach, ground: Height) -> Int {
-  @per_x * x + @per_y * y + @base - @scale * ground
+// Returns how far the plane is above ground of the given height, times the plane's divisor.
+pub fn Plane.scaled_room(self, x: Reach, y: Reach, ground: Height) -> Int {
+  @per_x * x + @per_y * y + @base - @divisor * ground
 }
 
 pub fn Plane.touches(self, foot: Foot) -> Bool {
   claim result == resting.touches(@exact(), foot)
 
-  @scaled_gap(foot.at.x, foot.at.y, foot.ground) == 0
+  @scaled_room(foot.at.x, foot.at.y, foot.ground) == 0
 }
 
 // Compares the plane's steepest slope with the limit. Both sides are squared to avoid a root.
@@ -36,14 +38,14 @@ pub fn Plane.is_too_steep(self, limit: Slope, cell_size: CellSize) -> Bool {
   claim result == resting.tilts_past(@exact(), limit, cell_size)
 
   rise_squared = i128(@per_x) * @per_x + i128(@per_y) * @per_y
-  allowed = i128(limit.rise) * @scale * cell_size
+  allowed = i128(limit.rise) * @divisor * cell_size
   rise_squared * (limit.run * limit.run) > allowed * allowed
 }
 
 pub fn Plane.is_too_close(self, x: Reach, y: Reach, ground: Height, allowance: Allowance) -> Bool {
   claim result == resting.rises_past(@exact(), x, y, ground, allowance)
 
-  @scaled_gap(x, y, ground) + @scale * allowance < 0
+  @scaled_room(x, y, ground) + @divisor * allowance < 0
 }
 
 // Returns none if the feet are in a line on the map, since they then fix no plane.
@@ -57,8 +59,8 @@ fn plane_through(a: Foot, b: Foot, c: Foot) -> Plane? {
   per_x = (b.ground - a.ground) * (c.at.y - a.at.y) - (c.ground - a.ground) * (b.at.y - a.at.y)
   per_y = (c.ground - a.ground) * (b.at.x - a.at.x) - (b.ground - a.ground) * (c.at.x - a.at.x)
   base = area * a.ground - per_x * a.at.x - per_y * a.at.y
-  if area > 0 { return Plane { per_x, per_y, base, scale: area } }
-  Plane { per_x: -per_x, per_y: -per_y, base: -base, scale: -area }
+  if area > 0 { return Plane { per_x, per_y, base, divisor: area } }
+  Plane { per_x: -per_x, per_y: -per_y, base: -base, divisor: -area }
 }
 
 fn resting_plane(a: Foot, b: Foot, c: Foot, fourth: Foot) -> Plane? {
@@ -84,7 +86,7 @@ fn resting_plane(a: Foot, b: Foot, c: Foot, fourth: Foot) -> Plane? {
     same_planes_agree_on_ground(other, plane.exact(), fourth.at.x, fourth.at.y, fourth.ground, 0)
   }
 
-  if plane.scaled_gap(fourth.at.x, fourth.at.y, fourth.ground) < 0 { return none }
+  if plane.scaled_room(fourth.at.x, fourth.at.y, fourth.ground) < 0 { return none }
   plane
 }
 

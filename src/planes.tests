@@ -13,9 +13,9 @@ fn liftable_feet(feet: [Foot; 4]) -> List<Int> {
 test "on a rock, the lander rocks about the diagonal through it" {
   expect resting_planes(square(10, 0, 0, 0)) == [
     none,
-    Plane { per_x: 0, per_y: -20, base: 20, scale: 4 },
+    Plane { per_x: 0, per_y: -20, base: 20, divisor: 4 },
     none,
-    Plane { per_x: -20, per_y: 0, base: 20, scale: 4 },
+    Plane { per_x: -20, per_y: 0, base: 20, divisor: 4 },
   ]
 }
 
@@ -38,13 +38,13 @@ test "three feet in a line are no plane of their own" {
 }
 
 test "tilt is the steepest slope, and exactly the limit passes" {
-  plane = Plane { per_x: 3, per_y: -4, base: 0, scale: 1 }
+  plane = Plane { per_x: 3, per_y: -4, base: 0, divisor: 1 }
   expect not plane.is_too_steep(Slope { rise: 1, run: 2 }, 10)
   expect plane.is_too_steep(Slope { rise: 499_999, run: 1_000_000 }, 10)
 }
 
 test "a rock fails by a fraction of a unit, and exactly the limit passes" {
-  plane = Plane { per_x: 1, per_y: 0, base: 0, scale: 1000 }
+  plane = Plane { per_x: 1, per_y: 0, base: 0, divisor: 1000 }
   expect not plane.is_too_close(0, 0, 7, 7)
   expect plane.is_too_close(-1, 0, 7, 7)
 }

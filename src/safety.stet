@@ -89,10 +89,10 @@ fn is_strip_too_close(
   false
 }
 
-fn can_tilt(stances: [Plane?; 4], limits: Limits) -> Bool {
-  claim result == some_plane_tilts(stances, limits)
+fn can_tilt(resting_planes: [Plane?; 4], limits: Limits) -> Bool {
+  claim result == some_plane_tilts(resting_planes, limits)
 
-  stances.any(
+  resting_planes.any(
     found => found is some(plane) and plane.is_too_steep(limits.max_tilt, limits.cell_size)
   )
 }
@@ -101,13 +101,13 @@ fn can_scrape(
   ground: Terrain,
   site: Site,
   belly: [Strip],
-  stances: [Plane?; 4],
+  resting_planes: [Plane?; 4],
   allowance: Allowance,
 ) -> Bool {
   proved require every strip in belly { hazards.is_strip_known(ground, site.x, site.y, strip) }
-  claim result == some_plane_scrapes(ground, site, belly, stances, allowance)
+  claim result == some_plane_scrapes(ground, site, belly, resting_planes, allowance)
 
-  stances.any(
+  resting_planes.any(
     found => found is some(plane)
       and belly.any(strip => is_strip_too_close(ground, site, strip, plane, allowance))
   )
@@ -135,12 +135,12 @@ pub fn judge(ground: Terrain, craft: Lander, site: Site) -> Verdict {
     feet = feet_at(ground, site, heading) else return :unknown
     if not heading.belly.all(strip => is_strip_known(ground, site, strip)) { return :unknown }
 
-    stances = planes.resting_planes(feet)
-    proof these_planes_settle_tilt(ground, site, heading, limits, stances)
-    proof these_planes_settle_clearance(ground, site, heading, limits, stances)
-    is_too_steep = is_too_steep or can_tilt(stances, limits)
+    resting_planes = planes.resting_planes(feet)
+    proof these_planes_settle_tilt(ground, site, heading, limits, resting_planes)
+    proof these_planes_settle_clearance(ground, site, heading, limits, resting_planes)
+    is_too_steep = is_too_steep or can_tilt(resting_planes, limits)
     is_too_close =
-      is_too_close or can_scrape(ground, site, heading.belly, stances, limits.allowance())
+      is_too_close or can_scrape(ground, site, heading.belly, resting_planes, limits.allowance())
   }
 
   verdict_for(is_too_steep, is_too_close)

@@ -49,7 +49,7 @@ fn stance_on(plane: Plane, fourth: Foot, belly: [BellyCell], limits: Limits) -> 
   proved require belly.size > 0
   claim result.plane == plane and is_judged(result, belly, limits)
 
-  closest = belly.min_by(cell => plane.scaled_gap(cell.at.x, cell.at.y, cell.ground))
+  closest = belly.min_by(cell => plane.scaled_room(cell.at.x, cell.at.y, cell.ground))
     else panic("a belly has a cell")
   Stance {
     plane,

@@ -1,7 +1,7 @@
 part of safety
 
-pub spec fn some_plane_tilts(stances: [Plane?; 4], limits: Limits) -> Bool {
-  any found in stances {
+pub spec fn some_plane_tilts(resting_planes: [Plane?; 4], limits: Limits) -> Bool {
+  any found in resting_planes {
     found is some(plane) and resting.tilts_past(plane.exact(), limits.max_tilt, limits.cell_size)
   }
 }
@@ -22,10 +22,10 @@ pub spec fn some_plane_scrapes(
   ground: Terrain,
   site: Site,
   belly: [Strip],
-  stances: [Plane?; 4],
+  resting_planes: [Plane?; 4],
   allowance: Int,
 ) -> Bool {
-  any found in stances {
+  any found in resting_planes {
     found is some(plane) and scrapes(ground, site, belly, plane.exact(), allowance)
   }
 }
@@ -35,10 +35,10 @@ pub proof fn these_planes_settle_tilt(
   site: Site,
   heading: Heading,
   limits: Limits,
-  stances: [Plane?; 4],
+  resting_planes: [Plane?; 4],
 ) {
-  require planes.are_all_that_rest(stances, hazards.feet_on(ground, site.x, site.y, heading))
-  claim some_plane_tilts(stances, limits)
+  require planes.are_all_that_rest(resting_planes, hazards.feet_on(ground, site.x, site.y, heading))
+  claim some_plane_tilts(resting_planes, limits)
     == hazards.can_tilt(ground, site.x, site.y, heading, limits)
 
   prove every p: AnyPlane {
@@ -106,14 +106,14 @@ pub proof fn these_planes_settle_clearance(
   site: Site,
   heading: Heading,
   limits: Limits,
-  stances: [Plane?; 4],
+  resting_planes: [Plane?; 4],
 ) {
-  require planes.are_all_that_rest(stances, hazards.feet_on(ground, site.x, site.y, heading))
+  require planes.are_all_that_rest(resting_planes, hazards.feet_on(ground, site.x, site.y, heading))
   claim some_plane_scrapes(
     ground,
     site,
     heading.belly,
-    stances,
+    resting_planes,
     limits.belly_height - limits.min_clearance,
   ) == hazards.can_scrape(ground, site.x, site.y, heading, limits)
 
