@@ -109,7 +109,7 @@ test "the working matches the model's, with numbers at the ends of their ranges"
   expect_working_matches(model.Case.extreme(seed, (x, y)), [Site { x, y }])
 }
 
-test "the working matches the model's, for lopsided stances of the greatest reach" {
+test "the working matches the model's, for lopsided feet of the greatest reach" {
   sample = model.Case.extreme(u64(each(0..8)), (1000, 1000))
   expect_working_matches(sample, [Site { x: 1000, y: 1000 }])
 }

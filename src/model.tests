@@ -1,14 +1,14 @@
 // Random cases, and a slow model of the output that shares no code or formulas with the program.
 import random
-import ./outline_model { Spot }
+import ./outline_model { Position }
 
 // `cells` are those under the belly, in reading order.
-data Stance { feet: List<Spot>, own_outline: List<Spot>?, cells: List<Spot> }
+data Heading { feet: List<Position>, own_outline: List<Position>?, cells: List<Position> }
 
 pub type Case {
   heights: List<List<Int?>>,
-  common_outline: List<Spot>,
-  stances: List<Stance>,
+  common_outline: List<Position>,
+  headings: List<Heading>,
   cell_size: Int,
   rise: Int,
   run: Int,
@@ -16,13 +16,13 @@ pub type Case {
   min_clearance: Int,
 }
 
-fn area(a: Spot, b: Spot, c: Spot) -> Int {
+fn area(a: Position, b: Position, c: Position) -> Int {
   a.0 * (b.1 - c.1) + b.0 * (c.1 - a.1) + c.0 * (a.1 - b.1)
 }
 
-fn cells_under(outline: [Spot]) -> List<Spot> {
+fn cells_under(outline: [Position]) -> List<Position> {
   (xs, ys) = (outline.map(corner => corner.0).sorted(), outline.map(corner => corner.1).sorted())
-  var cells = List<Spot>()
+  var cells = List<Position>()
   for y in ys[0] - 1..=ys[ys.size - 1] + 1 {
     for x in xs[0] - 1..=xs[xs.size - 1] + 1 {
       if outline_model.is_under(outline, (x, y)) { cells.push((x, y)) }
@@ -32,25 +32,25 @@ fn cells_under(outline: [Spot]) -> List<Spot> {
   cells
 }
 
-fn random_belly(edit rng: random.Rng) -> List<Spot> {
+fn random_belly(edit rng: random.Rng) -> List<Position> {
   low = (rng.below(3) - 2, rng.below(3) - 2)
   outline_model.random_outline(edit rng, low, (low.0 + 1 + rng.below(4), low.1 + 1 + rng.below(3)))
 }
 
 // The feet are anywhere near the center, so some are inside the others or three are in a line.
-fn random_stance(edit rng: random.Rng, common_outline: [Spot]) -> Stance {
-  var feet = List<Spot>()
+fn random_heading(edit rng: random.Rng, common_outline: [Position]) -> Heading {
+  var feet = List<Position>()
   while feet.size < 4 { _ = feet.push_unique((rng.below(5) - 2, rng.below(5) - 2)) }
   if feet.all(foot => area(feet[0], feet[1], foot) == 0) {
-    return random_stance(edit rng, common_outline)
+    return random_heading(edit rng, common_outline)
   }
 
   if rng.below(2) == 0 {
-    return Stance { feet, own_outline: none, cells: cells_under(common_outline) }
+    return Heading { feet, own_outline: none, cells: cells_under(common_outline) }
   }
 
   outline = random_belly(edit rng)
-  Stance { feet, own_outline: outline, cells: cells_under(outline) }
+  Heading { feet, own_outline: outline, cells: cells_under(outline) }
 }
 
 // The numbers are small, so that many sites are exactly at a limit.
@@ -66,7 +66,7 @@ pub fn Case.new(seed: u64) -> Case {
   Case {
     heights,
     common_outline,
-    stances: List.filled_by(1 + rng.below(3), _ => random_stance(edit rng, common_outline)),
+    headings: List.filled_by(1 + rng.below(3), _ => random_heading(edit rng, common_outline)),
     cell_size: 1 + rng.below(4),
     rise: rng.below(7),
     run: 1 + rng.below(3),
@@ -81,7 +81,7 @@ fn often_an_end(edit rng: random.Rng, low: Int, high: Int) -> Int {
 
 // The numbers fill their ranges. Each foot is in its own quarter of the map, up to `reach` from the
 // middle cell, and the only known ground is what that site needs.
-pub fn Case.extreme(seed: u64, reach: Spot) -> Case {
+pub fn Case.extreme(seed: u64, reach: Position) -> Case {
   var rng = random.new(seed)
   feet = [(-1, -1), (1, -1), (1, 1), (-1, 1)].map(((x, y)) => {
     (x * often_an_end(edit rng, 1, reach.0), y * often_an_end(edit rng, 1, reach.1))
@@ -101,7 +101,7 @@ pub fn Case.extreme(seed: u64, reach: Spot) -> Case {
   Case {
     heights,
     common_outline,
-    stances: [Stance { feet, own_outline: none, cells }],
+    headings: [Heading { feet, own_outline: none, cells }],
     cell_size: often_an_end(edit rng, 1, 1_000_000),
     rise: often_an_end(edit rng, 0, 1_000_000),
     run: often_an_end(edit rng, 1, 1_000_000),
@@ -110,7 +110,7 @@ pub fn Case.extreme(seed: u64, reach: Spot) -> Case {
   }
 }
 
-pub fn Case.size(self) -> Spot { (@heights[0].size, @heights.size) }
+pub fn Case.size(self) -> Position { (@heights[0].size, @heights.size) }
 
 pub fn Case.terrain_file(self) -> Text {
   @heights
@@ -118,38 +118,44 @@ pub fn Case.terrain_file(self) -> Text {
     .join("\n")
 }
 
-fn spots_json(spots: [Spot]) -> Text { "[" + spots.map(((x, y)) => "[{x}, {y}]").join(", ") + "]" }
+fn positions_json(positions: [Position]) -> Text {
+  "[" + positions.map(((x, y)) => "[{x}, {y}]").join(", ") + "]"
+}
 
 pub fn Case.lander_file(self) -> Text {
-  var headings = List<Text>()
-  for index, stance in @stances {
-    belly = if stance.own_outline is some(outline) {
-      ", \"belly\": {spots_json(outline)}"
+  var entries = List<Text>()
+  for index, heading in @headings {
+    belly = if heading.own_outline is some(outline) {
+      ", \"belly\": {positions_json(outline)}"
     } else {
       ""
     }
 
-    headings.push("\{\"name\": \"h{index}\", \"feet\": {spots_json(stance.feet)}{belly}}")
+    entries.push("\{\"name\": \"h{index}\", \"feet\": {positions_json(heading.feet)}{belly}}")
   }
 
-  is_shared = @stances.count(stance => stance.own_outline is none) >= 2
+  is_shared = @headings.count(heading => heading.own_outline is none) >= 2
   """
     \{"cell_size": {@cell_size}, "max_tilt": \{"rise": {@rise}, "run": {@run}},
     "belly_height": {@belly_height}, "min_clearance": {@min_clearance},
-    "belly": {spots_json(@common_outline)}, "shared_belly": {is_shared},
-    "headings": [{headings.join(", ")}]}
+    "belly": {positions_json(@common_outline)}, "shared_belly": {is_shared},
+    "headings": [{entries.join(", ")}]}
     """
 }
 
-fn Case.height(self, spot: Spot) -> Int? { try (try @heights.get(spot.1)).get(spot.0) }
+fn Case.height(self, position: Position) -> Int? {
+  try (try @heights.get(position.1)).get(position.0)
+}
 
-fn Case.known_height(self, spot: Spot) -> Int { @height(spot) else panic("it was checked") }
+fn Case.known_height(self, position: Position) -> Int {
+  @height(position) else panic("it was checked")
+}
 
-// The plane's height over a spot, as an average of three feet's heights, times their area.
-fn Case.blend(self, a: Spot, b: Spot, c: Spot, spot: Spot) -> Int {
-  area(spot, b, c) * @known_height(a)
-    + area(a, spot, c) * @known_height(b)
-    + area(a, b, spot) * @known_height(c)
+// The plane's height over a position, as an average of three feet's heights, times their area.
+fn Case.blend(self, a: Position, b: Position, c: Position, position: Position) -> Int {
+  area(position, b, c) * @known_height(a)
+    + area(a, position, c) * @known_height(b)
+    + area(a, b, position) * @known_height(c)
 }
 
 fn square(n: i128) -> i128 { n * n }
@@ -161,10 +167,10 @@ fn Case.is_steep(self, across: Int, down: Int, whole: Int) -> Bool {
 
 fn Case.symbol(self, x: Int, y: Int) -> Str {
   var tilts = false, scrapes = false
-  for stance in @stances {
-    feet = stance.feet.map(foot => (x + foot.0, y + foot.1))
-    belly = stance.cells.map(cell => (x + cell.0, y + cell.1))
-    if (feet + belly).any(spot => @height(spot) is none) { return "?" }
+  for heading in @headings {
+    feet = heading.feet.map(foot => (x + foot.0, y + foot.1))
+    belly = heading.cells.map(cell => (x + cell.0, y + cell.1))
+    if (feet + belly).any(position => @height(position) is none) { return "?" }
 
     // Every triangle comes up in some order that gives it a positive area.
     for choice in 0..64 {
@@ -178,8 +184,8 @@ fn Case.symbol(self, x: Int, y: Int) -> Str {
       down = @blend(a, b, c, (x, y + 1)) - @blend(a, b, c, (x, y))
       if @is_steep(across, down, whole) { tilts = true }
 
-      for spot in belly {
-        room = @blend(a, b, c, spot) + whole * (@belly_height - @known_height(spot))
+      for position in belly {
+        room = @blend(a, b, c, position) + whole * (@belly_height - @known_height(position))
         if room < whole * @min_clearance { scrapes = true }
       }
     }
@@ -208,7 +214,7 @@ const meanings: List<(Text, Text)> = [
 
 // Measures from every site to every unsafe cell, including a ring of them around the map.
 fn best_site_text(rows: [Str]) -> Text {
-  var hazards = List<Spot>()
+  var hazards = List<Position>()
   for x in -1..=rows[0].size {
     for y in -1..=rows.size {
       if (rows.get(y) else "").get(x) != '.' { hazards.push((x, y)) }
@@ -264,10 +270,14 @@ fn Case.tilt_line(self, across: Int, down: Int, whole: Int) -> Text {
   "    tilt {decimal(figure)}, at most {@rise}/{@run}: {outcome(not @is_steep(across, down, whole))}\n"
 }
 
-fn Case.clearance_line(self, a: Spot, b: Spot, c: Spot, belly: [Spot]) -> Text {
+fn Case.clearance_line(self, a: Position, b: Position, c: Position, belly: [Position]) -> Text {
   whole = area(a, b, c)
-  rooms = belly.map(spot => {
-    (@blend(a, b, c, spot) + whole * (@belly_height - @known_height(spot)), spot.1, spot.0)
+  rooms = belly.map(position => {
+    (
+      @blend(a, b, c, position) + whole * (@belly_height - @known_height(position)),
+      position.1,
+      position.0,
+    )
   })
 
   (room, y, x) = rooms.sorted()[0]
@@ -282,9 +292,9 @@ fn formula(across: Int, down: Int, middle: Int, whole: Int) -> Text {
   if whole == common { terms } else { "({terms}) / {whole / common}" }
 }
 
-fn Case.heading_working(self, x: Int, y: Int, stance: Stance) -> Text {
-  feet = stance.feet.map(foot => (x + foot.0, y + foot.1))
-  belly = stance.cells.map(cell => (x + cell.0, y + cell.1))
+fn Case.heading_working(self, x: Int, y: Int, heading: Heading) -> Text {
+  feet = heading.feet.map(foot => (x + foot.0, y + foot.1))
+  belly = heading.cells.map(cell => (x + cell.0, y + cell.1))
   var text = ""
   for foot in feet {
     if @height(foot) is none {
@@ -293,8 +303,8 @@ fn Case.heading_working(self, x: Int, y: Int, stance: Stance) -> Text {
   }
 
   if not text.is_empty() { return text }
-  if belly.first_where(spot => @height(spot) is none) is some(spot) {
-    return "  unknown ground under the belly at {spot.0},{spot.1}\n"
+  if belly.first_where(position => @height(position) is none) is some(position) {
+    return "  unknown ground under the belly at {position.0},{position.1}\n"
   }
 
   var stances = List<Text>()
@@ -331,8 +341,8 @@ pub fn Case.expected_working(self, x: Int, y: Int) -> Text {
     if symbol == @symbol(x, y) { text.add("site {x},{y}: {meaning}\n") }
   }
 
-  for index, stance in @stances {
-    text.add("heading \"h{index}\"\n{@heading_working(x, y, stance)}")
+  for index, heading in @headings {
+    text.add("heading \"h{index}\"\n{@heading_working(x, y, heading)}")
   }
 
   text

@@ -104,11 +104,11 @@ test "the cells match a model's" (start: [(Near, Near); 3], more: List<(Near, Ne
 
 test "every small outline is accepted or refused as the model says" {
   (side, count) = each((4, 1), (4, 2), (4, 3), (4, 4), (3, 5))
-  spots = side * side
-  for choice in 0..spots.pow(count) {
+  positions = side * side
+  for choice in 0..positions.pow(count) {
     corners = List.filled_by(count, index => {
-      spot = choice / spots.pow(index) % spots
-      (spot % side, spot / side)
+      position = choice / positions.pow(index) % positions
+      (position % side, position / side)
     })
 
     expect shape_of(corners) == outline_model.shape_of(corners)
@@ -119,8 +119,8 @@ test "an outline with one corner moved is accepted or refused as the model says"
   var rng = random.new(seed)
   var corners = outline_model.random_outline(edit rng, (-3, -3), (3, 3))
   moved = rng.below(corners.size)
-  for spot in 0..49 {
-    corners[moved] = (spot % 7 - 3, spot / 7 - 3)
+  for position in 0..49 {
+    corners[moved] = (position % 7 - 3, position / 7 - 3)
     expect shape_of(corners) == outline_model.shape_of(corners)
   }
 }
@@ -141,7 +141,7 @@ fn expect_cells_match(corners: [(Int, Int)], edit rng: random.Rng) {
     }
 
     (u, v) = corners[rng.below(corners.size)]
-    cell = outline_model.random_spot(edit rng, (min(x, u), min(y, v)), (max(x, u), max(y, v)))
+    cell = outline_model.random_position(edit rng, (min(x, u), min(y, v)), (max(x, u), max(y, v)))
     expect is_under(strips, cell.0, cell.1) == outline_model.is_under(corners, cell)
   }
 }
@@ -151,7 +151,7 @@ test "the cells match the model's, anywhere within reach" (seed: u64, is_tall: B
   var rng = random.new(seed)
   short = 2 + rng.below(1 << rng.below(7))
   (width, height) = if is_tall { (short, 4000 / short) } else { (4000 / short, short) }
-  low = outline_model.random_spot(edit rng, (-1000, -1000), (1000 - width, 1000 - height))
+  low = outline_model.random_position(edit rng, (-1000, -1000), (1000 - width, 1000 - height))
   corners = outline_model.random_outline(edit rng, low, (low.0 + width, low.1 + height))
   expect_cells_match(corners, edit rng)
 }

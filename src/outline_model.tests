@@ -1,21 +1,21 @@
 // A slow model of outlines, which solves for where lines meet and shares no code with the program.
 import random
 
-pub type Spot = (Int, Int)
+pub type Position = (Int, Int)
 pub type Shape = simple | tangled | flat
 
-fn minus(a: Spot, b: Spot) -> Spot { (a.0 - b.0, a.1 - b.1) }
-fn cross(a: Spot, b: Spot) -> Int { a.0 * b.1 - a.1 * b.0 }
-fn dot(a: Spot, b: Spot) -> Int { a.0 * b.0 + a.1 * b.1 }
+fn minus(a: Position, b: Position) -> Position { (a.0 - b.0, a.1 - b.1) }
+fn cross(a: Position, b: Position) -> Int { a.0 * b.1 - a.1 * b.0 }
+fn dot(a: Position, b: Position) -> Int { a.0 * b.0 + a.1 * b.1 }
 
 type Overlap = nowhere | point | stretch
 
 // Says how much the segment from a to b shares with the one from c to d.
-fn overlap(a: Spot, b: Spot, c: Spot, d: Spot) -> Overlap {
-  (first, second, gap) = (minus(b, a), minus(d, c), minus(c, a))
+fn overlap(a: Position, b: Position, c: Position, d: Position) -> Overlap {
+  (first, second, apart) = (minus(b, a), minus(d, c), minus(c, a))
   whole = cross(first, second)
   if whole != 0 {
-    shares = [cross(gap, second), cross(gap, first)]
+    shares = [cross(apart, second), cross(apart, first)]
     return if shares.all(share => 0 <= share * whole.sign() <= whole.abs()) {
       :point
     } else {
@@ -23,14 +23,14 @@ fn overlap(a: Spot, b: Spot, c: Spot, d: Spot) -> Overlap {
     }
   }
 
-  if cross(gap, first) != 0 { return :nowhere }
-  (start, end) = (dot(gap, first), dot(minus(d, a), first))
+  if cross(apart, first) != 0 { return :nowhere }
+  (start, end) = (dot(apart, first), dot(minus(d, a), first))
   length = min(max(start, end), dot(first, first)) - max(min(start, end), 0)
   if length < 0 { :nowhere } else if length == 0 { :point } else { :stretch }
 }
 
 // In a simple outline, neighboring edges share one point, and other edges share none.
-pub fn shape_of(corners: [Spot]) -> Shape {
+pub fn shape_of(corners: [Position]) -> Shape {
   var ring = copy corners
   ring.dedup()
   if ring.size > 1 and ring.first() == ring.last() { _ = ring.pop() }
@@ -54,7 +54,7 @@ pub fn shape_of(corners: [Spot]) -> Shape {
 
 // Cuts a segment down to a cell's column and then to its row, and sees whether any of it is left.
 // Places along it are counted in steps that reach every border between cells.
-fn touches(from: Spot, to: Spot, cell: Spot) -> Bool {
+fn touches(from: Position, to: Position, cell: Position) -> Bool {
   (way, target) = (minus(to, from), minus(cell, from))
   steps = 2 * max(way.0.abs(), 1) * max(way.1.abs(), 1)
   var first = 0, last = steps
@@ -71,7 +71,7 @@ fn touches(from: Spot, to: Spot, cell: Spot) -> Bool {
 }
 
 // A point off the outline is inside it if the angles that the edges fill add up to a full turn.
-pub fn is_under(corners: [Spot], cell: Spot) -> Bool {
+pub fn is_under(corners: [Position], cell: Position) -> Bool {
   var angle = 0.0
   for index, from in corners {
     to = corners[(index + 1) % corners.size]
@@ -84,21 +84,21 @@ pub fn is_under(corners: [Spot], cell: Spot) -> Bool {
 }
 
 // Returns a simple outline, often concave, whose corners are from `low` to `high`.
-pub fn random_outline(edit rng: random.Rng, low: Spot, high: Spot) -> List<Spot> {
-  var corners = List<Spot>()
+pub fn random_outline(edit rng: random.Rng, low: Position, high: Position) -> List<Position> {
+  var corners = List<Position>()
   while shape_of(corners) != :simple {
-    corners = List.filled_by(3, _ => random_spot(edit rng, low, high))
+    corners = List.filled_by(3, _ => random_position(edit rng, low, high))
   }
 
   for _ in 0..rng.below(16) {
     var grown = copy corners
-    grown.insert(rng.below(corners.size), random_spot(edit rng, low, high))
+    grown.insert(rng.below(corners.size), random_position(edit rng, low, high))
     if shape_of(grown) == :simple { corners = grown }
   }
 
   corners
 }
 
-pub fn random_spot(edit rng: random.Rng, low: Spot, high: Spot) -> Spot {
+pub fn random_position(edit rng: random.Rng, low: Position, high: Position) -> Position {
   (low.0 + rng.below(high.0 - low.0 + 1), low.1 + rng.below(high.1 - low.1 + 1))
 }
