@@ -1,6 +1,6 @@
 // The onboard hazard map, and its file: a line for each row, with a character for each cell.
 import ./onboard_format
-import ./report
+import ./saved_report
 
 // The number of sites along each side of an onboard cell.
 pub type Scale = Int where 1 <= it <= 1000
@@ -42,7 +42,7 @@ pub ParseError is Shown {
   }
 }
 
-fn may_follow_map(line: [u8]) -> Bool { line.is_empty() or report.is_summary_line(line) }
+fn may_follow_map(line: [u8]) -> Bool { line.is_empty() or saved_report.is_summary_line(line) }
 
 // Reads the map of a terrain that's `width` by `height`. It ends at the first empty line.
 pub fn parse(source: [u8], width: Size, height: Size, scale: Scale) -> OnboardMap {

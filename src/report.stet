@@ -27,7 +27,8 @@ fn map_text<T: Charted>(rows: [List<T>]) -> Text {
   text
 }
 
-// Gives each symbol, how many cells have it, and its meaning.
+// Gives each symbol, how many cells have it, and its meaning. saved_report.stet reads this
+// layout back.
 fn legend<T: Charted + Equal>(rows: [List<T>], kinds: [T]) -> Text {
   width = "{rows.sum(row => i128(row.size))}".size
   var text = ""
@@ -40,6 +41,8 @@ fn legend<T: Charted + Equal>(rows: [List<T>], kinds: [T]) -> Text {
   text
 }
 
+// saved_report.stet has this wording too. Change both together, or a saved report will be refused
+// as an onboard map, which command/onboard_file.tests would show.
 fn best_text(found: Best?) -> Text {
   best = found else return "best site: none\n"
   (site, hazard) = (best.site, best.nearest_unsafe)
@@ -52,31 +55,6 @@ fn best_text(found: Best?) -> Text {
 
 pub fn full_text(map: SafetyMap, best: Best?) -> Text {
   "{map_text(map.rows)}\n{legend(map.rows, Verdict.all)}\n{best_text(best)}"
-}
-
-fn is_number(word: [u8]) -> Bool {
-  digits = if word.first() is some('-' | '+') { word[1..] } else { word }
-  not digits.is_empty() and digits.all(byte => byte.is_digit())
-}
-
-fn is_place(word: [u8]) -> Bool {
-  (x, y) = word.cut(',')
-  is_number(x) and y is some(row) and is_number(row)
-}
-
-// Whether `full_text` prints such a line under its map, with any numbers and any padding.
-pub fn is_summary_line(line: [u8]) -> Bool {
-  words = line.words().list()
-  match words {
-    ["best", "site:", site] => site == "none".bytes or is_place(site)
-    ["nearest", "unsafe", "cell:", cell, "(squared", "distance", last] =>
-      is_place(cell) and last.strip_suffix(")") is some(distance) and is_number(distance)
-    [[symbol], count, ..] => is_number(count)
-      and Verdict.all.any(
-        kind => kind.symbol == symbol and kind.meaning.bytes == words[2..].join(" ")
-      )
-    else => false
-  }
 }
 
 fn miss_text(found: Miss?) -> Text {
