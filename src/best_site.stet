@@ -7,6 +7,7 @@ import ./distances {
   AnyCell, has_unsafe_within, is_measured, is_nearest_unsafe, is_preferred, is_unsafe, squared_to,
   wins_ties,
 }
+import ./geometry
 import ./safety { SafetyMap, Site }
 
 part proofs/best_site
@@ -14,6 +15,10 @@ part proofs/best_site
 // A cell on the map, or just off it. The range is only that of a list's size, so it limits no map.
 pub data Point { x: Coordinate, y: Coordinate }
 pub type Coordinate = Int where -1 <= it <= 1 << 56
+
+pub Point is Shown {
+  fn text(self) -> Text { geometry.place_text(@x, @y) }
+}
 
 pub data Best { site: Point, nearest_unsafe: Point, squared_distance: i128 }
 

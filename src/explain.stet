@@ -39,7 +39,8 @@ fn plane_text(plane: Plane) -> Text {
   if plane.divisor == common { sum } else { "({sum}) / {plane.divisor / common}" }
 }
 
-fn place_text(site: Site, at: Offset) -> Text { "{site.x + at.x},{site.y + at.y}" }
+// This isn't a Site, since a foot or the belly may be off the map.
+fn place_text(site: Site, at: Offset) -> Text { geometry.place_text(site.x + at.x, site.y + at.y) }
 
 fn outcome_text(has_failed: Bool) -> Str {
   if has_failed { "FAILS" } else { "passes" }

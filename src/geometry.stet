@@ -23,6 +23,9 @@ pub type Run = Int where 1 <= it <= 1_000_000
 pub data Offset { x: Reach, y: Reach }
 pub type Reach = Int where -max_reach <= it <= max_reach
 
+// Writes a cell's column and row, whether or not it's on the map.
+pub fn place_text(x: Int, y: Int) -> Text { "{x},{y}" }
+
 // Returns twice the area of a triangle. Its sign says which way the corners turn, and it's 0 if
 // they are in a line.
 pub fn turn(a: Offset, b: Offset, c: Offset) -> Int {

@@ -80,9 +80,8 @@ fn read_onboard(
 
 fn check_on_map(option: Str, site: safety.Site, ground: terrain.Terrain) {
   if site.x >= ground.width or site.y >= ground.rows.size {
-    fail BadInput {
-      message: "{option} {site} is off the map, which ends at {ground.width - 1},{ground.rows.size - 1}",
-    }
+    last = geometry.place_text(ground.width - 1, ground.rows.size - 1)
+    fail BadInput { message: "{option} {site} is off the map, which ends at {last}" }
   }
 }
 

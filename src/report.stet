@@ -45,10 +45,9 @@ fn legend<T: Charted + Equal>(rows: [List<T>], kinds: [T]) -> Text {
 // as an onboard map, which command/onboard_file.tests would show.
 fn best_text(found: Best?) -> Text {
   best = found else return "best site: none\n"
-  (site, hazard) = (best.site, best.nearest_unsafe)
   """
-    best site: {site.x},{site.y}
-    nearest unsafe cell: {hazard.x},{hazard.y} (squared distance {best.squared_distance})
+    best site: {best.site}
+    nearest unsafe cell: {best.nearest_unsafe} (squared distance {best.squared_distance})
 
     """
 }
@@ -59,7 +58,7 @@ pub fn full_text(map: SafetyMap, best: Best?) -> Text {
 
 fn miss_text(found: Miss?) -> Text {
   worst = found else return "worst miss: none\n"
-  "worst miss: {worst.site.x},{worst.site.y} ({worst.verdict.meaning}, squared distance {worst.squared_distance})\n"
+  "worst miss: {worst.site} ({worst.verdict.meaning}, squared distance {worst.squared_distance})\n"
 }
 
 fn choice_text(given: Choice?) -> Text {

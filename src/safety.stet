@@ -30,7 +30,7 @@ table verdict_for(is_too_steep: Bool, is_too_close: Bool) -> Verdict {
 pub data Site { x: Size, y: Size }
 
 pub Site is Shown {
-  fn text(self) -> Text { "{@x},{@y}" }
+  fn text(self) -> Text { geometry.place_text(@x, @y) }
 }
 
 pub Site is FromText {
