@@ -54,28 +54,10 @@ data BadInput { message: Text }
 // comparison passes if no unsafe site is accepted or chosen, even if no site is safe.
 data Answer { text: Text, passes: Bool }
 
-fn read_terrain(file: cli.FileOrDash, notation: Notation) -> terrain.Terrain {
-  source = io.reader_or_stdin(file.path()).read_all() catch e {
-    fail BadInput { message: e.unquoted() }
-  }
-
-  terrain_reader.parse(source, notation) catch e { fail BadInput { message: "{file.text()}: {e}" } }
-}
-
-fn read_lander(file: cli.File) -> lander.Lander {
-  source = io.reader(file.path()).read_all() catch e { fail BadInput { message: e.unquoted() } }
-  lander.parse(source) catch e { fail BadInput { message: "{file.text()}: {e}" } }
-}
-
-fn read_onboard(
-  file: cli.File,
-  ground: terrain.Terrain,
-  scale: onboard.Scale,
-) -> onboard.OnboardMap {
-  source = io.reader(file.path()).read_all() catch e { fail BadInput { message: e.unquoted() } }
-  onboard.parse(source, ground.width, ground.rows.size, scale) catch e {
-    fail BadInput { message: "{file.text()}: {e}" }
-  }
+// Reads and parses a file, or standard input if there's no path. Any refusal names the file.
+fn read_input<T: Owned, E: Shown>(name: Str, path: Path?, parse: fn([u8]) -> T fails E) -> T {
+  source = io.reader_or_stdin(path).read_all() catch e { fail BadInput { message: e.unquoted() } }
+  parse(source) catch e { fail BadInput { message: "{name}: {e}" } }
 }
 
 fn check_on_map(option: Str, site: safety.Site, ground: terrain.Terrain) {
@@ -140,16 +122,18 @@ fn answer_for_onboard(
 }
 
 fn run(options: Options) -> Answer {
-  craft = read_lander(options.lander)
+  craft = read_input(options.lander.text(), options.lander.path(), source => lander.parse(source))
   no_data = Set.of(options.no_data.map(marker => marker.number))
-  ground = read_terrain(options.terrain, Notation { no_data, unit: options.height_unit })
+  ground = read_input(options.terrain.text(), options.terrain.path(), source => {
+    terrain_reader.parse(source, Notation { no_data, unit: options.height_unit })
+  })
+
   if options.onboard is some(file) {
-    answer_for_onboard(
-      ground,
-      craft,
-      read_onboard(file, ground, options.scale else 1),
-      options.chosen,
-    )
+    map = read_input(file.text(), file.path(), source => {
+      onboard.parse(source, ground.width, ground.rows.size, options.scale else 1)
+    })
+
+    answer_for_onboard(ground, craft, map, options.chosen)
   } else if options.site is some(site) {
     answer_for_site(ground, craft, site)
   } else {
