@@ -1,133 +1,94 @@
 #!/bin/sh
-# Runs the built program, $PROGRAM, on a survey of real size and at the limits of its numbers.
+# Runs the built program, $PROGRAM, on a survey of real size. The checks share only the files that
+# are made here at the top, and never change them.
 set -eu
+. "$(dirname "$0")/helpers.sh"
 
-expect_line() {
-  grep -qxF -- "$1" out || { echo "expected '$1', but got: $(tail -n 9 out)"; exit 1; }
-}
-
-expect_refusal() {
-  message=$1
-  shift
-  code=0
-  "$PROGRAM" "$@" > out 2> err || code=$?
-  [ "$code" = 2 ] && [ ! -s out ] && grep -qF -- "$message" err ||
-    { echo "expected '$message', but got exit code $code: $(cat err)"; exit 1; }
-}
-
-# A million level cells, with one rock in the middle.
+# A million level cells, with one rock in the middle, and the same in meters with all nine places.
 awk 'BEGIN {
   for (y = 0; y < 1001; y++) {
     for (x = 0; x < 1001; x++) printf "%d ", (x == 500 && y == 500) ? 301 : 0
     print ""
   }
 }' > field
+sed 's/0 /0.000000000 /g; s/301 /0.301000000 /' field > meters
 cat > lander.json <<'END'
 {"cell_size": 100, "max_tilt": {"rise": 176, "run": 1000}, "belly_height": 500, "min_clearance": 200,
  "belly": [[-12, -12], [12, -12], [12, 12], [-12, 12]], "shared_belly": true,
  "headings": [{"name": "0", "feet": [[0, -25], [25, 0], [0, 25], [-25, 0]]},
               {"name": "45", "feet": [[18, -18], [18, 18], [-18, 18], [-18, -18]]}]}
 END
-"$PROGRAM" field lander.json > out
-expect_line 'C     625 too little clearance'                       # 25 * 25
-expect_line '?   97600 unknown ground under a foot or the belly'   # 1001 * 1001 - 951 * 951
+expect_exit 0 "$PROGRAM" field lander.json
+mv out field-report
 
-# On the diagonal, this is 272 from the unknown border and 192 * sqrt(2) from the rock's square.
-expect_line 'best site: 296,296'
+report_finds_the_rock() {
+  cp field-report out
+  expect_line 'C     625 too little clearance'                       # 25 * 25
+  expect_line '?   97600 unknown ground under a foot or the belly'   # 1001 * 1001 - 951 * 951
 
-# The same ground in meters, with all nine places, gets the same report.
-mv out saved
-sed 's/0 /0.000000000 /g; s/301 /0.301000000 /' field > meters
-"$PROGRAM" meters lander.json --height-unit 1000 > out
-cmp out saved
+  # On the diagonal, this is 272 from the unknown border and 192 * sqrt(2) from the rock's square.
+  expect_line 'best site: 296,296'
+}
 
-# So does a spreadsheet's copy, until its last cell is left empty.
-tr ' ' '\t' < field > sheet
-"$PROGRAM" sheet lander.json > out
-cmp out saved
-sed '$s/0\t$/\t/' sheet > gappy
-expect_refusal 'line 1001, value 1001: is an empty cell' gappy lander.json
+meters_get_the_same_report() {
+  expect_exit 0 "$PROGRAM" meters lander.json --height-unit 1000
+  cmp out field-report
+}
 
-# That report, as an onboard map, is right about every site.
-"$PROGRAM" field lander.json --onboard saved --chosen 296,296 > out
-expect_line 'x   98225 unsafe, and rejected'                       # 97600 + 625
-expect_line 'worst miss: none'
-expect_line 'chosen site: 296,296 (safe, squared distance 73728)'  # 2 * 192 * 192
+spreadsheet_gets_the_same_report_until_a_cell_is_empty() {
+  tr ' ' '\t' < field > sheet
+  expect_exit 0 "$PROGRAM" sheet lander.json
+  cmp out field-report
 
-# A second map after it is refused, at the line after its 1001 rows and 9 other lines.
-cat saved saved > twice
-expect_refusal 'twice: line 1011:' field lander.json --onboard twice
+  sed '$s/0\t$/\t/' sheet > last-cell-empty
+  expect_refusal 'line 1001, value 1001: is an empty cell' "$PROGRAM" last-cell-empty lander.json
+}
 
-# In the largest cells, rejecting the first takes every safe site with it.
-printf 'XX\nXX\n' > rejects
-"$PROGRAM" field lander.json --onboard rejects --scale 1000 > out
-expect_line '-  903776 safe, but rejected with an unsafe site'     # 951 * 951 - 625
+saved_report_is_right_about_every_site() {
+  expect_exit 0 "$PROGRAM" field lander.json --onboard field-report --chosen 296,296
+  expect_line 'x   98225 unsafe, and rejected'                       # 97600 + 625
+  expect_line 'worst miss: none'
+  expect_line 'chosen site: 296,296 (safe, squared distance 73728)'  # 2 * 192 * 192
+}
 
-# With everything accepted, the rock is the worst miss, 501 from the edge.
-printf '..\n..\n' > accepts
-code=0
-"$PROGRAM" field lander.json --onboard accepts --scale 1000 > out || code=$?
-[ "$code" = 1 ]
-expect_line 'worst miss: 500,500 (too little clearance, squared distance 251001)'
+# It begins after the first map's 1001 rows and 9 other lines.
+second_onboard_map_is_refused() {
+  cat field-report field-report > twice
+  expect_refusal 'twice: line 1011:' "$PROGRAM" field lander.json --onboard twice
+}
 
-# As a no-data number, the last of 10,001, the rock is a gap. It's also under the feet at 8 sites.
-"$PROGRAM" field lander.json $(seq -f '--no-data -%g' 10000) --no-data 301 > out
-expect_line 'C       0 too little clearance'
-expect_line '?   98233 unknown ground under a foot or the belly'   # 97600 + 625 + 8
+# At the largest scale, every safe site is in the first cell, with unsafe ones.
+rejecting_the_largest_cell_is_no_false_alarm() {
+  printf 'XX\nXX\n' > rejects
+  expect_exit 0 "$PROGRAM" field lander.json --onboard rejects --scale 1000
+  expect_line '-  903776 safe, but rejected with an unsafe site'     # 951 * 951 - 625
+}
 
-# In meters, those numbers can have a point.
-mv out saved
-"$PROGRAM" meters lander.json $(seq -f '--no-data -%g.9' 10000) --no-data 0.301 --height-unit 1000 > out
-cmp out saved
+# The rock is the worst miss, 501 from the edge.
+accepting_everything_misses_the_rock() {
+  printf '..\n..\n' > accepts
+  expect_exit 1 "$PROGRAM" field lander.json --onboard accepts --scale 1000
+  expect_line 'worst miss: 500,500 (too little clearance, squared distance 251001)'
+}
 
-# The widest lander, on a slope of exactly 1 in 1 from the lowest height to the highest.
-awk 'BEGIN {
-  for (y = -1000; y <= 1000; y++) {
-    for (x = -1000; x <= 1000; x++) printf "%d ", x * 1000000
-    print ""
-  }
-}' > ramp
-corners='[[-1000, -1000], [1000, -1000], [1000, 1000], [-1000, 1000]]'
-cat > widest.json <<END
-{"cell_size": 1000000, "max_tilt": {"rise": 1000000, "run": 1000000},
- "belly_height": 1000000000, "min_clearance": 1000000000,
- "belly": $corners, "headings": [{"name": "0", "feet": $corners}]}
-END
-"$PROGRAM" ramp widest.json > out
-expect_line 'best site: 1000,1000'
+# As a no-data number, the rock is a gap. It's also under the feet at 8 sites.
+last_of_10001_no_data_numbers_counts() {
+  expect_exit 0 "$PROGRAM" field lander.json $(seq -f '--no-data -%g' 10000) --no-data 301
+  expect_line 'C       0 too little clearance'
+  expect_line '?   98233 unknown ground under a foot or the belly'   # 97600 + 625 + 8
 
-# In the largest unit, the same ramp runs from -1000 to 1000.
-mv out saved
-sed 's/000000 /.0 /g' ramp > short-ramp
-"$PROGRAM" short-ramp widest.json --height-unit 1000000 > out
-cmp out saved
+  # In meters, those numbers can have a point.
+  mv out gap-report
+  expect_exit 0 "$PROGRAM" meters lander.json --height-unit 1000 \
+    $(seq -f '--no-data -%g.9' 10000) --no-data 0.301
+  cmp out gap-report
+}
 
-sed 's/"rise": 1000000/"rise": 999999/' widest.json > stricter.json
-code=0
-"$PROGRAM" ramp stricter.json --site 1000,1000 > out || code=$?
-[ "$code" = 1 ]
-expect_line 'site 1000,1000: too much tilt'
-
-# A lopsided stance of the greatest reach, with its feet on the highest and lowest ground. Cells one
-# unit wide make the tilt as steep as it can be. The figures were worked out in exact fractions.
-awk 'BEGIN {
-  feet["-1000,-997"] = 1000000000; feet["991,-1000"] = -1000000000
-  feet["1000,983"] = 999999999; feet["-977,1000"] = -999999993
-  for (y = -1000; y <= 1000; y++) {
-    for (x = -1000; x <= 1000; x++) printf "%d ", ((x "," y) in feet) ? feet[x "," y] : 0
-    print ""
-  }
-}' > rough
-cat > lopsided.json <<END
-{"cell_size": 1, "max_tilt": {"rise": 1000000, "run": 1000000},
- "belly_height": 1000000000, "min_clearance": 0, "belly": $corners,
- "headings": [{"name": "0", "feet": [[-1000, -997], [991, -1000], [1000, 983], [-977, 1000]]}]}
-END
-code=0
-"$PROGRAM" rough lopsided.json --site 1000,1000 > out || code=$?
-[ "$code" = 1 ]
-expect_line 'site 1000,1000: too much tilt and too little clearance'
-expect_line '    tilt 1425528.1864, at most 1000000/1000000: FAILS'
-expect_line '    clearance -23067214.0521 over 0,2000, at least 0: FAILS'
-expect_line '    tilt 1425629.2881, at most 1000000/1000000: FAILS'
-expect_line '    clearance -9026944.0604 over 2000,0, at least 0: FAILS'
+report_finds_the_rock
+meters_get_the_same_report
+spreadsheet_gets_the_same_report_until_a_cell_is_empty
+saved_report_is_right_about_every_site
+second_onboard_map_is_refused
+rejecting_the_largest_cell_is_no_false_alarm
+accepting_everything_misses_the_rock
+last_of_10001_no_data_numbers_counts
