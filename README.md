@@ -46,8 +46,9 @@ crater on the left, a boulder at the upper right, and some unsurveyed ground at 
     best site: 23,9
     nearest unsafe cell: 16,9 (squared distance 49)
 
-Each character of the map is a *site*, which is the cell under the lander's center. The legend counts the
-sites of each kind. A site is written X,Y, for its column and its row, counted from 0 at the top left.
+This is the *usual report*. Each character of its map is a *site*, which is the cell under the lander's
+center, and the legend counts the sites of each kind. A site is written X,Y, for its column and its row,
+counted from 0 at the top left.
 
 On uneven ground, a lander with four legs can rock like a table. So at each site, and at each *heading*
 that the lander may face, the program finds every plane that stands on three feet without burying the
@@ -169,19 +170,22 @@ map, `--site` and `--onboard`.
 - The lander's file isn't multiplied, and `--site` shows its working in the lander's unit.
 
 ### Scoring an onboard map
-`--onboard FILE` prints a comparison in place of the usual report. The file has a line for each row and
-a character for each cell. `.` accepts every site in the cell, and `X`, `T`, `C`, `B` and `?` all reject
-them, whatever the reason. The map ends at the first empty line. Only empty lines, and the usual report's
-legend and best-site lines, may follow, and their numbers, padding and order aren't checked. So a saved
-usual report will serve, but a second map or a saved comparison is refused, with the line's number.
+`--onboard FILE` compares the onboard software's hazard map with this program's, which is the *reference*.
+It prints the comparison in place of the usual report.
+
+The file has a line for each row and a character for each cell. `.` accepts every site in the cell, and
+`X`, `T`, `C`, `B` and `?` all reject them, whatever the reason. The map ends at the first empty line.
+Only empty lines, and the usual report's legend and best-site lines, may follow, and their numbers,
+padding and order aren't checked. So a saved usual report will serve, but a second map or a saved
+comparison is refused, with the line's number.
 
 `--scale K` says that each cell covers K by K sites from the top left. K is from 1 to 1,000, and is 1 if
 left out. The file's width and height must be the terrain's divided by K, rounded up, and any overhang
 counts for nothing. `--chosen X,Y` is the site that the onboard software picked, in terrain cells. Both
 need `--onboard`, which can't be used with `--site`.
 
-[examples/onboard.txt](examples/onboard.txt) maps the same ground in cells of 2 by 2 sites. It sees the
-crater, but not the boulder:
+[examples/onboard.txt](examples/onboard.txt) maps examples/crater.txt in cells of 2 by 2 sites. It sees
+the crater, but not the boulder:
 
     XXXXXXXXXXXXXXXXXXXXXX
     XXXXXXXXXXXXXXXXXXXXXX
@@ -348,7 +352,7 @@ module's tests are beside it in src/, those of the whole command are in src/comm
 test/ run the built program. [NOTES.md](NOTES.md) has the rules that must always hold, and the finer ones
 that this page leaves out.
 
-Each claim is at the top of the function that it's about. These files define the terms that they use:
+Each claim stands with the function or the type that it's about. These files define the claims' terms:
 
 | File | What it defines |
 |-|-|

@@ -1,5 +1,5 @@
-// What the nearest unsafe cell and the best site are, for claims. These speak of every cell, on the
-// map or off it, and call none of the code that they judge.
+// What the nearest unsafe cell and the best site are, for claims. These call none of the code that
+// they judge.
 import ./best_site { Best, Point }
 import ./safety { SafetyMap }
 
